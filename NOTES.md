@@ -1,0 +1,23 @@
+# Notes
+
+## Open questions about the spec
+- **Which calendar?** The spec names none. Every date is Gregorian, in the years 0 to 9999, as a
+  `time.Date` is. A caller has to convert a Julian ("Old Style") date first. Its weekday would
+  otherwise contradict it, or select the wrong days.
+- **How long is a season?** It's three whole months here, so northern spring is March to May. A
+  source that counts spring up to the June solstice needs bounds in place of a season.
+- **Which winter is "winter 1920"?** A year is always the year of the day itself, so that's January,
+  February or December 1920. The winter of 1920 to 1921 needs bounds.
+- **Does the time between two dates have a sign?** Both readings are offered: `days_until` has one,
+  and `days_apart` doesn't.
+
+## Rules that must always hold
+1. A date's possible days are exactly the real days that fit all that I said about it.
+2. Combining two accounts keeps exactly the days that both allow, and reports a contradiction if,
+   and only if, none remain.
+3. Shifting a date moves every possible day by that many days. It never loses a day or adds one.
+4. One date is called certainly earlier only when all its possible days come before all of the
+   other's.
+5. The time between two dates is never less than the least or more than the greatest that I'm told,
+   and both of those can really happen.
+6. A description claims only what is known. It never rules out a day that's still possible.
