@@ -1,0 +1,82 @@
+// Sets of days, kept as runs of consecutive days, so that a century takes no more room than a week.
+
+import time { DayNumber }
+
+// The days from `first` to `last`, including both.
+pub data Run { first: DayNumber, last: DayNumber } where first <= last
+
+// The runs are in order and never touch, so there's only one way to write each set, and `==`
+// compares the days.
+pub type DaySet { pub readonly runs: List<Run> }
+  claim are_separate(@runs)
+
+pub spec fn are_separate(runs: [Run]) -> Bool {
+  every j in 0..runs.size {
+    every i in 0..j { runs[i].last + 1 < runs[j].first }
+  }
+}
+
+// What it means for a day to be in the set. The claims are written in terms of this.
+pub spec fn DaySet.includes(self, day: Int) -> Bool {
+  any run in @runs { run.first <= day <= run.last }
+}
+
+pub fn DaySet.empty() -> DaySet {
+  claim result.is_empty()
+
+  DaySet { runs: [] }
+}
+
+pub fn DaySet.is_empty(self) -> Bool {
+  claim result == every day: DayNumber { not @includes(day) }
+
+  prove @runs.is_empty() or @includes(@runs[0].first)
+  @runs.is_empty()
+}
+
+pub fn DaySet.has(self, day: DayNumber) -> Bool {
+  claim result == @includes(day)
+
+  at = @runs.partition_point(run => run.last < day)
+  at < @runs.size and @runs[at].first <= day
+}
+
+pub fn DaySet.first(self) -> DayNumber {
+  proved require not @is_empty()
+  claim @includes(result)
+  claim every day: Int {
+    if @includes(day) { result <= day }
+  }
+
+  @runs[0].first
+}
+
+pub fn DaySet.last(self) -> DayNumber {
+  proved require not @is_empty()
+  claim @includes(result)
+  claim every day: Int {
+    if @includes(day) { day <= result }
+  }
+
+  @runs[@runs.size - 1].last
+}
+
+pub fn DaySet.count(self) -> Int { @runs.sum(run => run.last - run.first + 1) }
+
+// Adds days that come after all those in the set.
+pub fn DaySet.append(edit self, run: Run) {
+  proved require every day: Int {
+    if @includes(day) { day < run.first }
+  }
+
+  claim every day: Int {
+    @includes(day) == ((old self).includes(day) or run.first <= day <= run.last)
+  }
+
+  prove every earlier in @runs { @includes(earlier.last) }
+  if edit @runs.last() is some(previous) and previous.last + 1 == run.first {
+    previous.last = run.last
+  } else {
+    @runs.push(run)
+  }
+}

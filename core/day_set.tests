@@ -1,0 +1,25 @@
+// Few enough days that generated sets often touch and overlap.
+type NearDay = Int where -12 <= it <= 12
+
+fn set_of(days: [NearDay]) -> DaySet {
+  var set = DaySet.empty()
+  for day in -12..=12 {
+    if days.has(day) { set.append(Run { first: day, last: day }) }
+  }
+
+  set
+}
+
+test "consecutive days share a run" {
+  expect set_of([1, 2, 3, 5]).runs == [Run { first: 1, last: 3 }, Run { first: 5, last: 5 }]
+}
+
+test "a set has the days that were added, and no others" (days: List<NearDay>) {
+  set = set_of(days)
+  for day in -13..=13 { expect set.has(day) == days.any(added => added == day) }
+  expect set.count() == Set.of(days).size
+  expect set.is_empty() == days.is_empty()
+  if not set.is_empty() {
+    expect days.min() == set.first() and days.max() == set.last()
+  }
+}
