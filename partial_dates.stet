@@ -2,3 +2,78 @@
 // of exactly which days remain possible.
 
 pub module
+
+must only panic explicitly
+
+import time { Date }
+import ./core/account
+import ./core/day_set { DaySet }
+
+pub type Account = account.Account
+pub type Part = account.Part
+pub type BadDigits = account.BadDigits
+
+// No day fits all that was said.
+pub data Contradiction {}
+
+Contradiction is Shown {
+  fn text(self) -> Text { "no day fits all that is said about this date" }
+}
+
+// The days on which something may have happened. There's always at least one.
+pub type PartialDate { days: DaySet }
+  claim not @days.is_empty()
+
+// Two dates are equal if they have the same possible days. That doesn't make them the same day.
+pub PartialDate is Equal
+
+// Returns the date whose possible days are those that fit every part of the account.
+pub fn PartialDate.new(said: Account) -> PartialDate fails BadDigits | Contradiction {
+  claim (fails BadDigits(_)) == not said.is_well_formed()
+  claim if fails Contradiction(_) {
+    every day: Date { not said.allows(day) }
+  }
+
+  claim if succeeds {
+    every day: Date { result.could_be(day) == said.allows(day) }
+  }
+
+  days = account.allowed_days(said)
+  if days.is_empty() { fail Contradiction {} }
+  PartialDate { days }
+}
+
+pub fn PartialDate.could_be(self, day: Date) -> Bool { @days.has(day.day_number()) }
+
+pub fn PartialDate.earliest(self) -> Date {
+  claim @could_be(result)
+  claim every day: Date {
+    if @could_be(day) { result <= day }
+  }
+
+  proof time.date_round_trip_from_day(@days.first())
+  Date.from_day_number(@days.first())
+}
+
+pub fn PartialDate.latest(self) -> Date {
+  claim @could_be(result)
+  claim every day: Date {
+    if @could_be(day) { day <= result }
+  }
+
+  proof time.date_round_trip_from_day(@days.last())
+  Date.from_day_number(@days.last())
+}
+
+// Returns how many days are possible.
+pub fn PartialDate.day_count(self) -> Int { @days.count() }
+
+// Lists the possible days, from the earliest to the latest.
+pub fn PartialDate.possible_days(self) -> List<Date> {
+  var days = List<Date>()
+  for run in @days.runs {
+    for day in run.first..=run.last { days.push(Date.from_day_number(day)) }
+  }
+
+  days
+}

@@ -61,7 +61,16 @@ pub fn DaySet.last(self) -> DayNumber {
   @runs[@runs.size - 1].last
 }
 
-pub fn DaySet.count(self) -> Int { @runs.sum(run => run.last - run.first + 1) }
+pub fn DaySet.count(self) -> Int {
+  var total = 0
+  for at, run in @runs {
+    invariant total == 0 or (at > 0 and 0 < total <= @runs[at - 1].last - @runs[0].first + 1)
+
+    total += run.last - run.first + 1
+  }
+
+  total
+}
 
 // Adds days that come after all those in the set.
 pub fn DaySet.append(edit self, run: Run) {

@@ -1,0 +1,48 @@
+// Numbers with missing digits, written as in "19?5".
+
+pub const unknown: u8 = '?'
+
+// One character for each place of a number. Each is a digit, or ? if it isn't known.
+pub type Digits = Text where it.size <= 4 and it.bytes.all(c => c == unknown or c.is_digit())
+
+// Whether the number could be written this way, with zeros in front to fill the places.
+pub spec fn could_spell(digits: [u8], number: Int) -> Bool {
+  if digits.is_empty() { return number == 0 }
+  last = digits[digits.size - 1]
+  (last == '?' or last == '0' + number % 10) and could_spell(digits[..digits.size - 1], number / 10)
+}
+
+pub fn fits(digits: Str, number: Size) -> Bool {
+  claim result == could_spell(digits.bytes, number)
+
+  var rest = number
+  for at, digit in reverse digits.bytes {
+    invariant could_spell(digits.bytes, number) == could_spell(digits.bytes[..at], rest)
+
+    if digit != unknown and digit != '0' + rest % 10 { return false }
+    rest /= 10
+  }
+
+  rest == 0
+}
+
+// Returns the least and the greatest number that could be written this way.
+pub fn extremes(digits: Digits) -> (Int, Int) {
+  claim 0 <= result.0 <= result.1 <= 9999
+  claim every number: Size {
+    if could_spell(digits.bytes, number) { result.0 <= number <= result.1 }
+  }
+
+  var least = 0, greatest = 0
+  for at, digit in digits.bytes {
+    invariant 0 <= least <= greatest < 10.power(at)
+    invariant every number: Size {
+      if could_spell(digits.bytes[..at], number) { least <= number <= greatest }
+    }
+
+    least = least * 10 + if digit == unknown { 0 } else { digit - '0' }
+    greatest = greatest * 10 + if digit == unknown { 9 } else { digit - '0' }
+  }
+
+  (least, greatest)
+}
