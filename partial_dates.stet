@@ -10,6 +10,9 @@ import ./core/account
 import ./core/day_set { DaySet }
 
 pub type Account = account.Account
+pub type Weekday = account.Weekday
+pub type Season = account.Season
+pub type Hemisphere = account.Hemisphere
 pub type Part = account.Part
 pub type BadDigits = account.BadDigits
 

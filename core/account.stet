@@ -1,6 +1,6 @@
 // What one source says about a date, and the days that this allows.
 
-import time { Date, Year }
+import time { Date, Month, Year }
 import ./calendar
 import ./day_set { DaySet }
 import ./digits { Digits, could_spell }
@@ -15,6 +15,42 @@ pub data Account {
   year: Text = "????",
   month: Text = "??",
   day: Text = "??",
+
+  weekday: Weekday? = none,
+
+  // A season doesn't change what `year` means, so winter in "1920" is January, February or December
+  // of 1920.
+  season: Season? = none,
+  hemisphere: Hemisphere = :northern,
+
+  // The day may be either of these itself.
+  not_before: Date? = none,
+  not_after: Date? = none,
+}
+
+// The numbers are those of `Date.weekday`.
+pub table Weekday | number: Int | title: Str {
+  monday          | 1           | "Monday"
+  tuesday         | 2           | "Tuesday"
+  wednesday       | 3           | "Wednesday"
+  thursday        | 4           | "Thursday"
+  friday          | 5           | "Friday"
+  saturday        | 6           | "Saturday"
+  sunday          | 7           | "Sunday"
+}
+
+pub type Season = spring | summer | autumn | winter
+pub type Hemisphere = northern | southern
+
+table season_of(month: Month, hemisphere: Hemisphere) -> Season {
+  3..=5        | :northern => :spring
+  6..=8        | :northern => :summer
+  9..=11       | :northern => :autumn
+  12 or 1 or 2 | :northern => :winter
+  3..=5        | :southern => :autumn
+  6..=8        | :southern => :winter
+  9..=11       | :southern => :spring
+  12 or 1 or 2 | :southern => :summer
 }
 
 pub type Part = year | month | day
@@ -34,6 +70,16 @@ pub spec fn Account.allows(self, date: Date) -> Bool {
     and could_spell(@year.bytes, date.year)
     and could_spell(@month.bytes, date.month)
     and could_spell(@day.bytes, date.day)
+    and (if @weekday is some(weekday) { date.weekday() == Int(weekday) + 1 })
+    and (if @season is some(season) { is_in_season(date.month, season, @hemisphere) })
+    and (if @not_before is some(bound) { bound <= date })
+    and (if @not_after is some(bound) { date <= bound })
+}
+
+// Seasons are three months each. Spring begins with March in the north, and September in the south.
+spec fn is_in_season(month: Int, season: Season, hemisphere: Hemisphere) -> Bool {
+  spring_begins = if hemisphere is :northern { 3 } else { 9 }
+  (month + 12 - spring_begins) % 12 / 3 == Int(season)
 }
 
 pub spec fn Account.is_well_formed(self) -> Bool {
@@ -69,10 +115,13 @@ pub fn allowed_days(account: Account) -> DaySet fails BadDigits {
   }
 
   calendar.days_where(
-    first,
-    last,
+    max(first, account.not_before else first),
+    min(last, account.not_after else last),
     number => digits.fits(year, number),
-    date => digits.fits(month, date.month) and digits.fits(day, date.day),
+    date => digits.fits(month, date.month)
+      and digits.fits(day, date.day)
+      and (account.weekday is none or account.weekday?.number == date.weekday())
+      and (account.season is none or account.season == season_of(date.month, account.hemisphere)),
   )
 }
 

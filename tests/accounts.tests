@@ -20,6 +20,41 @@ test "only real days are possible" {
     == "1200-02-29 1600-02-29"
 }
 
+test "a weekday keeps one day in seven" {
+  expect listed(PartialDate(Account { year: "1923", month: "03", weekday: :tuesday }))
+    == "1923-03-06 1923-03-13 1923-03-20 1923-03-27"
+  expect listed(PartialDate(Account { year: "1923", day: "13", weekday: :friday }))
+    == "1923-04-13 1923-07-13"
+}
+
+test "a season is three months, which depend on the hemisphere" {
+  spring = Account { year: "1923", season: :spring, day: "01" }
+  expect listed(PartialDate(spring)) == "1923-03-01 1923-04-01 1923-05-01"
+  expect listed(PartialDate(Account { ..spring, hemisphere: :southern }))
+    == "1923-09-01 1923-10-01 1923-11-01"
+}
+
+test "the winter days of a year are at both its ends" {
+  expect listed(PartialDate(Account { year: "1920", season: :winter, day: "01" }))
+    == "1920-01-01 1920-02-01 1920-12-01"
+}
+
+test "bounds pick out the winter that spans two years" {
+  date = PartialDate(Account {
+    season: :winter,
+    not_before: on("1920-07-01"),
+    not_after: on("1921-07-01"),
+  })
+
+  expect date.earliest() == on("1920-12-01") and date.latest() == on("1921-02-28")
+  expect date.day_count() == 90
+}
+
+test "a bound is itself a possible day" {
+  day = on("1923-03-13")
+  expect listed(PartialDate(Account { not_before: day, not_after: day })) == "1923-03-13"
+}
+
 test "an account that says nothing allows the whole calendar" {
   date = PartialDate(Account {})
   expect date.earliest() == on("0000-01-01") and date.latest() == on("9999-12-31")
@@ -34,6 +69,10 @@ test "an account that no day fits is a contradiction" {
     Account { year: "1923", day: "00" },
     Account { year: "18??", earliest_year: 1900 },
     Account { earliest_year: 1930, latest_year: 1920 },
+    Account { year: "1923", month: "03", day: "13", weekday: :monday },
+    Account { year: "1923", month: "03", season: :autumn },
+    Account { year: "1923", not_before: on("1924-01-01") },
+    Account { not_before: on("1923-03-14"), not_after: on("1923-03-13") },
   )
 
   expect PartialDate(said) fails Contradiction {}
