@@ -80,3 +80,19 @@ pub fn PartialDate.possible_days(self) -> List<Date> {
 
   days
 }
+
+// Combines two accounts of one event, and keeps the days that both allow.
+pub fn PartialDate.combine(self, other: PartialDate) -> PartialDate fails Contradiction {
+  claim succeeds == any day: Date { @could_be(day) and other.could_be(day) }
+  claim if succeeds {
+    every day: Date {
+      result.could_be(day) == (@could_be(day) and other.could_be(day))
+    }
+  }
+
+  days = @days.intersection(other.days)
+  if days.is_empty() { fail Contradiction {} }
+  combined = PartialDate { days }
+  prove @could_be(combined.earliest()) and other.could_be(combined.earliest())
+  combined
+}

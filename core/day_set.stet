@@ -89,3 +89,35 @@ pub fn DaySet.append(edit self, run: Run) {
     @runs.push(run)
   }
 }
+
+pub fn DaySet.intersection(self, other: DaySet) -> DaySet {
+  claim every day: Int {
+    result.includes(day) == (@includes(day) and other.includes(day))
+  }
+
+  var shared_days = DaySet.empty(), i = 0, j = 0
+  while i < @runs.size and j < other.runs.size {
+    invariant every day: Int {
+      shared_days.includes(day)
+        == (@includes(day)
+          and other.includes(day)
+          and (is_passed(@runs, i, day) or is_passed(other.runs, j, day)))
+    }
+
+    decreases @runs.size - i + other.runs.size - j
+
+    ours = @runs[i]
+    theirs = other.runs[j]
+    first = max(ours.first, theirs.first)
+    last = min(ours.last, theirs.last)
+    if first <= last { shared_days.append(Run { first, last }) }
+    if ours.last < theirs.last { i += 1 } else { j += 1 }
+  }
+
+  shared_days
+}
+
+// Whether a walk that has reached `runs[at]` has left the day behind.
+spec fn is_passed(runs: [Run], at: Int, day: Int) -> Bool {
+  0 < at <= runs.size and day <= runs[at - 1].last
+}

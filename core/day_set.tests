@@ -23,3 +23,7 @@ test "a set has the days that were added, and no others" (days: List<NearDay>) {
     expect days.min() == set.first() and days.max() == set.last()
   }
 }
+
+test "an intersection has the days that are in both sets" (a: List<NearDay>, b: List<NearDay>) {
+  expect set_of(a).intersection(set_of(b)) == set_of(a.filter(day => b.has(day)))
+}

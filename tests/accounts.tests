@@ -1,5 +1,6 @@
 import partial_dates { Account, BadDigits, Contradiction, PartialDate }
 import ./helpers { listed, on }
+import ./model { Memory }
 
 test "some March in the 1920s" {
   date = PartialDate(Account { year: "192?", month: "03" })
@@ -98,4 +99,11 @@ test "dates are equal when they have the same possible days" {
   twenties = PartialDate(Account { year: "192?" })
   expect twenties == PartialDate(Account { earliest_year: 1920, latest_year: 1929 })
   expect twenties != PartialDate(Account { earliest_year: 1920, latest_year: 1930 })
+}
+
+test "an account allows the same days as in the model" (memory: Memory) {
+  (date, days) = model.both(memory)
+  expect date.possible_days() == model.dates_at(days)
+  expect date.day_count() == days.size
+  expect date.could_be(model.date_at(memory.truth))
 }
