@@ -23,6 +23,13 @@ Contradiction is Shown {
   fn text(self) -> Text { "no day fits all that is said about this date" }
 }
 
+// A shift would take a possible day outside the years 0 to 9999.
+pub data OutsideCalendar {}
+
+OutsideCalendar is Shown {
+  fn text(self) -> Text { "a possible day would fall outside the years 0 to 9999" }
+}
+
 // The days on which something may have happened. There's always at least one.
 pub type PartialDate { days: DaySet }
   claim not @days.is_empty()
@@ -95,4 +102,26 @@ pub fn PartialDate.combine(self, other: PartialDate) -> PartialDate fails Contra
   combined = PartialDate { days }
   prove @could_be(combined.earliest()) and other.could_be(combined.earliest())
   combined
+}
+
+// Moves each possible day `days` later, or earlier if that's negative. It fails if even one would
+// leave the calendar, since dropping that day would claim more than is known.
+pub fn PartialDate.plus_days(self, days: Int) -> PartialDate fails OutsideCalendar {
+  claim fails == any day: Date { @could_be(day) and day.plus_days(days) is none }
+  claim if succeeds {
+    every day: Date {
+      result.could_be(day) == (day.plus_days(-days) is some(origin) and @could_be(origin))
+    }
+  }
+
+  prove @could_be(@earliest()) and @could_be(@latest())
+  moved = @days.shifted(days) else fail OutsideCalendar {}
+  prove moved.includes(@days.first() + days)
+  prove every day: Date {
+    if day.plus_days(-days) is some(origin) { origin.day_number() == day.day_number() - days }
+  } by {
+    time.date_round_trip_from_day(day.day_number() - days)
+  }
+
+  PartialDate { days: moved }
 }

@@ -121,3 +121,18 @@ pub fn DaySet.intersection(self, other: DaySet) -> DaySet {
 spec fn is_passed(runs: [Run], at: Int, day: Int) -> Bool {
   0 < at <= runs.size and day <= runs[at - 1].last
 }
+
+// Moves each day by `days`, or returns none if that would take one out of the calendar.
+pub fn DaySet.shifted(self, days: Int) -> DaySet? {
+  proved require not @is_empty()
+  claim (result is not none) == (is_in_calendar(@first() + days) and is_in_calendar(@last() + days))
+  claim if result is some(moved) {
+    every day: DayNumber { moved.includes(day) == @includes(day - days) }
+  }
+
+  _ = try DayNumber.of(try @first().checked_add(days))
+  _ = try DayNumber.of(try @last().checked_add(days))
+  DaySet { runs: @runs.map(run => Run { first: run.first + days, last: run.last + days }) }
+}
+
+spec fn is_in_calendar(day: Int) -> Bool { -719_528 <= day <= 2_932_896 }

@@ -1,0 +1,36 @@
+import partial_dates { Account, OutsideCalendar, PartialDate }
+import ./helpers { listed, on }
+import ./model { Memory }
+
+test "a shift keeps the gaps between possible days" {
+  tuesdays = PartialDate(Account { year: "1923", month: "03", weekday: :tuesday })
+  expect listed(tuesdays.plus_days(10)) == "1923-03-16 1923-03-23 1923-03-30 1923-04-06"
+}
+
+test "a shift across the end of February depends on the year" {
+  date = PartialDate(Account { earliest_year: 1923, latest_year: 1924, month: "03", day: "01" })
+  expect listed(date.plus_days(-1)) == "1923-02-28 1924-02-29"
+}
+
+test "a shift may reach either end of the calendar" {
+  expect PartialDate(Account { year: "9998" }).plus_days(365).latest() == on("9999-12-31")
+  expect PartialDate(Account { year: "0001" }).plus_days(-366).earliest() == on("0000-01-01")
+}
+
+test "a shift is refused if one possible day would leave the calendar" {
+  expect PartialDate(Account { year: "9998" }).plus_days(366) fails OutsideCalendar {}
+  expect PartialDate(Account { year: "0001" }).plus_days(-367) fails OutsideCalendar {}
+
+  days = each(Int.min_value(), Int.max_value())
+  expect PartialDate(Account { year: each("1923", "2023") })
+    .plus_days(days) fails OutsideCalendar {}
+}
+
+type Shift = Int where -1000 <= it <= 1000
+
+test "shifting agrees with the model, and can be undone" (memory: Memory, shift: Shift) {
+  (date, days) = model.both(memory)
+  moved = date.plus_days(shift)
+  expect moved.possible_days() == model.dates_at(days.map(day => day + shift))
+  expect moved.plus_days(-shift) == date
+}
