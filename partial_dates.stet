@@ -125,3 +125,56 @@ pub fn PartialDate.plus_days(self, days: Int) -> PartialDate fails OutsideCalend
 
   PartialDate { days: moved }
 }
+
+// Whether every possible day of this date comes before every possible day of the other. If not, it
+// may still be the earlier one.
+pub fn PartialDate.is_certainly_before(self, other: PartialDate) -> Bool {
+  claim result == every ours: Date {
+    every theirs: Date {
+      if @could_be(ours) and other.could_be(theirs) { ours < theirs }
+    }
+  }
+
+  @latest() < other.earliest()
+}
+
+// Whether some possible day of this date comes before some possible day of the other.
+pub fn PartialDate.could_be_before(self, other: PartialDate) -> Bool {
+  claim result == any ours: Date {
+    any theirs: Date { @could_be(ours) and other.could_be(theirs) and ours < theirs }
+  }
+
+  @earliest() < other.latest()
+}
+
+// All that's known about where one date stands to another.
+pub table Order   | words: Str {
+  earlier         | "certainly earlier"
+  earlier_or_same | "earlier or on the same day"
+  same            | "certainly on the same day"
+  same_or_later   | "on the same day or later"
+  later           | "certainly later"
+  unknown         | "possibly earlier and possibly later"
+}
+
+pub Order is Shown {
+  fn text(self) -> Text { @words }
+}
+
+// Says where this date stands to the other, so `:earlier` means that this one is earlier.
+pub fn PartialDate.compared_with(self, other: PartialDate) -> Order {
+  claim (result is :earlier) == @is_certainly_before(other)
+  claim (result is :later) == other.is_certainly_before(self)
+  claim (result is :earlier | :earlier_or_same | :unknown) == @could_be_before(other)
+  claim (result is :later | :same_or_later | :unknown) == other.could_be_before(self)
+  claim if result is :earlier_or_same | :same | :same_or_later {
+    any day: Date { @could_be(day) and other.could_be(day) }
+  }
+
+  match (@could_be_before(other), other.could_be_before(self)) {
+    (true, true) => :unknown
+    (true, false) => if @is_certainly_before(other) { :earlier } else { :earlier_or_same }
+    (false, true) => if other.is_certainly_before(self) { :later } else { :same_or_later }
+    (false, false) => :same
+  }
+}
