@@ -5,9 +5,12 @@ pub module
 
 must only panic explicitly
 
-import time { Date }
+import time { Date, days_between }
 import ./core/account
 import ./core/day_set { DaySet }
+import ./core/spans
+
+pub type Days = spans.Days
 
 pub type Account = account.Account
 pub type Weekday = account.Weekday
@@ -15,6 +18,8 @@ pub type Season = account.Season
 pub type Hemisphere = account.Hemisphere
 pub type Part = account.Part
 pub type BadDigits = account.BadDigits
+pub type DaysUntil = spans.DaysUntil
+pub type DaysApart = spans.DaysApart
 
 // No day fits all that was said.
 pub data Contradiction {}
@@ -176,5 +181,55 @@ pub fn PartialDate.compared_with(self, other: PartialDate) -> Order {
     (true, false) => if @is_certainly_before(other) { :earlier } else { :earlier_or_same }
     (false, true) => if other.is_certainly_before(self) { :later } else { :same_or_later }
     (false, false) => :same
+  }
+}
+
+// Returns the least and the greatest number of days from this date to the other, such as an age at
+// death. A number is negative where the other date would be the earlier one.
+pub fn PartialDate.days_until(self, other: PartialDate) -> DaysUntil {
+  claim every ours: Date {
+    every theirs: Date {
+      if @could_be(ours) and other.could_be(theirs) {
+        result.least <= days_between(ours, theirs) <= result.greatest
+      }
+    }
+  }
+
+  claim result.least == days_between(@latest(), other.earliest())
+  claim result.greatest == days_between(@earliest(), other.latest())
+
+  DaysUntil {
+    least: other.days.first() - @days.last(),
+    greatest: other.days.last() - @days.first(),
+  }
+}
+
+// Returns the least and the greatest number of days between two dates, whichever comes first.
+pub fn PartialDate.days_apart(self, other: PartialDate) -> DaysApart {
+  claim every ours: Date {
+    every theirs: Date {
+      if @could_be(ours) and other.could_be(theirs) {
+        result.least <= days_between(ours, theirs).abs() <= result.greatest
+      }
+    }
+  }
+
+  claim @could_be_apart(other, result.least) and @could_be_apart(other, result.greatest)
+
+  closest = @days.closest_days(other.days)
+  proof time.date_round_trip_from_day(closest.0)
+  proof time.date_round_trip_from_day(closest.1)
+  prove @could_be(Date.from_day_number(closest.0))
+    and other.could_be(Date.from_day_number(closest.1))
+
+  signed = @days_until(other)
+  DaysApart { least: day_set.distance(closest), greatest: max(-signed.least, signed.greatest) }
+}
+
+spec fn PartialDate.could_be_apart(self, other: PartialDate, days: Int) -> Bool {
+  any ours: Date {
+    any theirs: Date {
+      @could_be(ours) and other.could_be(theirs) and days_between(ours, theirs).abs() == days
+    }
   }
 }

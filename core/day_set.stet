@@ -136,3 +136,46 @@ pub fn DaySet.shifted(self, days: Int) -> DaySet? {
 }
 
 spec fn is_in_calendar(day: Int) -> Bool { -719_528 <= day <= 2_932_896 }
+
+// Returns a day from each set, such that no other two are closer.
+pub fn DaySet.closest_days(self, other: DaySet) -> (DayNumber, DayNumber) {
+  proved require not @is_empty() and not other.is_empty()
+  claim @includes(result.0) and other.includes(result.1)
+  claim every a: DayNumber {
+    every b: DayNumber {
+      if @includes(a) and other.includes(b) { distance(result) <= distance((a, b)) }
+    }
+  }
+
+  var best = (@first(), other.first()), i = 0, j = 0
+  while i < @runs.size and j < other.runs.size {
+    invariant @includes(best.0) and other.includes(best.1)
+    invariant every m, a in @runs {
+      every n, b in other.runs {
+        if m < i or n < j { distance(best) <= max(a.first - b.last, b.first - a.last) }
+      }
+    }
+
+    decreases @runs.size - i + other.runs.size - j
+
+    ours = @runs[i]
+    theirs = other.runs[j]
+    var facing = best
+    if ours.last < theirs.first {
+      facing = (ours.last, theirs.first)
+      i += 1
+    } else if theirs.last < ours.first {
+      facing = (ours.first, theirs.last)
+      j += 1
+    } else {
+      day = max(ours.first, theirs.first)
+      return (day, day)
+    }
+
+    if distance(facing) < distance(best) { best = facing }
+  }
+
+  best
+}
+
+pub fn distance(days: (DayNumber, DayNumber)) -> Int { (days.1 - days.0).abs() }

@@ -27,3 +27,10 @@ test "a set has the days that were added, and no others" (days: List<NearDay>) {
 test "an intersection has the days that are in both sets" (a: List<NearDay>, b: List<NearDay>) {
   expect set_of(a).intersection(set_of(b)) == set_of(a.filter(day => b.has(day)))
 }
+
+test "no two days are closer than the closest" (a: List<NearDay>, b: List<NearDay>) {
+  if a.is_empty() or b.is_empty() { return }
+  (ours, theirs) = set_of(a).closest_days(set_of(b))
+  expect a.any(day => day == ours) and b.any(day => day == theirs)
+  expect a.all(x => b.all(y => (x - y).abs() >= (ours - theirs).abs()))
+}
