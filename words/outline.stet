@@ -1,0 +1,93 @@
+// Decides what a description says. Only the possible days go into it, and not the accounts that
+// they came from, whose words may no longer be true after a shift.
+
+import time { Date, Year }
+import ../core/calendar
+import ../core/day_set { DaySet }
+import ./facts { Fact }
+
+// A range of years and some facts, which together allow the days in `fitting`.
+pub data Outline { first_year: Year, last_year: Year, facts: List<Fact>, fitting: DaySet }
+
+pub spec fn Outline.allows(self, date: Date) -> Bool {
+  @first_year <= date.year <= @last_year and every fact in @facts { fact.holds(date) }
+}
+
+pub fn Outline.of(days: DaySet) -> Outline {
+  proved require not days.is_empty()
+  claim every date: Date {
+    if days.includes(date.day_number()) { result.allows(date) }
+  }
+
+  claim every date: Date {
+    result.fitting.includes(date.day_number()) == result.allows(date)
+  }
+
+  first = Date.from_day_number(days.first())
+  last = Date.from_day_number(days.last())
+  proof time.date_round_trip_from_day(days.first())
+  proof time.date_round_trip_from_day(days.last())
+  prove every date: Date {
+    if days.includes(date.day_number()) { first.year <= date.year <= last.year }
+  } by {
+    time.epoch_day_is_monotonic(date, first)
+    time.epoch_day_is_monotonic(last, date)
+  }
+
+  var said = facts.candidates(days).filter(fact => is_true_of_all(fact, days))
+  fitting = days_fitting(first.year, last.year, said)
+
+  // Leave out each fact that the others make needless.
+  var at = 0
+  while at < said.size {
+    invariant every date: Date {
+      fitting.includes(date.day_number())
+        == (first.year <= date.year <= last.year and every fact in said { fact.holds(date) })
+    }
+
+    decreases said.size - at
+
+    others = said[..at] + said[at + 1..]
+    if days_fitting(first.year, last.year, others) == fitting { said = others } else { at += 1 }
+  }
+
+  Outline { first_year: first.year, last_year: last.year, facts: said, fitting }
+}
+
+fn is_true_of_all(fact: Fact, days: DaySet) -> Bool {
+  claim if result {
+    every date: Date {
+      if days.includes(date.day_number()) { fact.holds(date) }
+    }
+  }
+
+  prove every date: Date { Date.from_day_number(date.day_number()) == date } by {
+    time.epoch_day_round_trip(date)
+  }
+
+  for run in days.runs {
+    for day in run.first..run.last + 1 {
+      if not fact.holds(Date.from_day_number(day)) { return false }
+    }
+  }
+
+  true
+}
+
+fn days_fitting(first_year: Year, last_year: Year, said: [Fact]) -> DaySet {
+  claim every date: Date {
+    result.includes(date.day_number())
+      == (first_year <= date.year <= last_year and every fact in said { fact.holds(date) })
+  }
+
+  first = Date { year: first_year, month: 1, day: 1 }
+  last = Date { year: last_year, month: 12, day: 31 }
+  prove every date: Date {
+    (first <= date <= last) == (first.year <= date.year <= last.year)
+  } by {
+    time.epoch_day_is_monotonic(date, first)
+    time.epoch_day_is_monotonic(last, date)
+  }
+
+  calendar.days_where(first, last, _ => true, date => said.all(fact => fact.holds(date)))
+}
