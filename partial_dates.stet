@@ -9,6 +9,7 @@ import time { Date, days_between }
 import ./core/account
 import ./core/day_set { DaySet }
 import ./core/spans
+import ./words/english
 
 pub type Days = spans.Days
 
@@ -84,13 +85,14 @@ pub fn PartialDate.latest(self) -> Date {
 pub fn PartialDate.day_count(self) -> Int { @days.count() }
 
 // Lists the possible days, from the earliest to the latest.
-pub fn PartialDate.possible_days(self) -> List<Date> {
-  var days = List<Date>()
-  for run in @days.runs {
-    for day in run.first..=run.last { days.push(Date.from_day_number(day)) }
-  }
+pub fn PartialDate.possible_days(self) -> List<Date> { @days.dates() }
 
-  days
+// Describes the date in English, as in "a Tuesday in March in the 1920s". Every possible day fits
+// the words. If other days fit them too, the description ends by saying how many are possible.
+pub fn PartialDate.describe(self) -> Text { english.describe(@days) }
+
+pub PartialDate is Shown {
+  fn text(self) -> Text { @describe() }
 }
 
 // Combines two accounts of one event, and keeps the days that both allow.

@@ -1,6 +1,6 @@
 // Sets of days, kept as runs of consecutive days, so that a century takes no more room than a week.
 
-import time { DayNumber }
+import time { Date, DayNumber }
 
 // The days from `first` to `last`, including both.
 pub data Run { first: DayNumber, last: DayNumber } where first <= last
@@ -70,6 +70,15 @@ pub fn DaySet.count(self) -> Int {
   }
 
   total
+}
+
+pub fn DaySet.dates(self) -> List<Date> {
+  var dates = List<Date>()
+  for run in @runs {
+    for day in run.first..=run.last { dates.push(Date.from_day_number(day)) }
+  }
+
+  dates
 }
 
 // Adds days that come after all those in the set.

@@ -35,9 +35,9 @@ pub fn Outline.of(days: DaySet) -> Outline {
   }
 
   var said = facts.candidates(days).filter(fact => is_true_of_all(fact, days))
-  fitting = days_fitting(first.year, last.year, said)
+  var fitting = days_fitting(first.year, last.year, said)
 
-  // Leave out each fact that the others make needless.
+  // Leave out each fact that adds too little to the others.
   var at = 0
   while at < said.size {
     invariant every date: Date {
@@ -48,10 +48,26 @@ pub fn Outline.of(days: DaySet) -> Outline {
     decreases said.size - at
 
     others = said[..at] + said[at + 1..]
-    if days_fitting(first.year, last.year, others) == fitting { said = others } else { at += 1 }
+    wider = days_fitting(first.year, last.year, others)
+    if is_close_enough(wider.count(), fitting.count(), days.count()) {
+      said = others
+      fitting = wider
+    } else {
+      at += 1
+    }
   }
 
   Outline { first_year: first.year, last_year: last.year, facts: said, fitting }
+}
+
+// Words that can be exact have to stay exact. Where they can't be, a clause that rules out only a
+// few days, such as each 29 February, just makes them harder to read.
+fn is_close_enough(without_fact: Int, with_fact: Int, possible: Int) -> Bool {
+  if with_fact == possible {
+    without_fact == possible
+  } else {
+    without_fact - without_fact / 20 <= with_fact
+  }
 }
 
 fn is_true_of_all(fact: Fact, days: DaySet) -> Bool {

@@ -1,0 +1,80 @@
+import partial_dates { Account, PartialDate }
+import ./helpers { between, on }
+
+fn words(said: Account, shift: Int = 0) -> Text { PartialDate(said).plus_days(shift).describe() }
+
+test "a few days are named" {
+  expect words(Account { year: "1923", month: "03", day: "13" }) == "13 March 1923"
+  expect words(Account { year: "0023", month: "03", day: "13" }) == "13 March 0023"
+  expect words(Account { year: "1923", day: "13", weekday: :friday })
+    == "13 April 1923 or 13 July 1923"
+  expect words(Account { year: "192?", month: "02", day: "29" })
+    == "29 February 1920, 29 February 1924 or 29 February 1928"
+}
+
+test "years" {
+  expect words(Account { year: "1923" }) == "a day in 1923"
+  expect words(Account { year: "192?" }) == "a day in the 1920s"
+  expect words(Account { year: "190?" }) == "a day in the years 1900 to 1909"
+  expect words(Account { earliest_year: 1921, latest_year: 1930 })
+    == "a day in the years 1921 to 1930"
+  expect words(Account { year: "19?5" }) == "a day in a year of the form 19?5 from 1905 to 1995"
+}
+
+test "months and seasons" {
+  expect words(Account { year: "1923", month: "03" }) == "a day in March 1923"
+  expect words(Account { year: "192?", month: "03" }) == "a day in March in the 1920s"
+  expect words(Account { year: "1923", month: "0?" }) == "a day in January to September in 1923"
+  expect words(Account { year: "1920", season: :winter })
+    == "a day in January, February or December in 1920"
+}
+
+test "days of the month" {
+  expect words(Account { year: "1923", day: "22" }) == "the 22nd of a month in 1923"
+  expect words(Account { year: "192?", month: "03", day: "?3" })
+    == "the 3rd, 13th or 23rd of March in the 1920s"
+  expect words(Account { year: "1923", month: "03", day: "?1" })
+    == "the 1st, 11th, 21st or 31st of March 1923"
+  expect words(Account { year: "1923", month: "03", day: "1?" })
+    == "a day from the 10th to the 19th of March 1923"
+}
+
+test "weekdays" {
+  expect words(Account { year: "1923", month: "03", weekday: :tuesday })
+    == "a Tuesday in March 1923"
+  expect words(Account { year: "192?", day: "13", weekday: :friday })
+    == "a Friday on the 13th of a month in the 1920s"
+}
+
+test "bounds" {
+  expect between("1923-12-20", "1924-01-10").describe()
+    == "a day from 20 December 1923 to 10 January 1924"
+  expect words(Account { year: "192?", month: "03", not_before: on("1924-03-15") })
+    == "a day in March, no earlier than 15 March 1924 and no later than 31 March 1929"
+}
+
+test "a shifted date is described by where its days are now" {
+  expect words(Account { year: "192?", month: "03" }, 10)
+    == "a day from 11 March to 10 April in the 1920s"
+  expect words(Account { year: "1923", month: "03", weekday: :tuesday }, 1)
+    == "a Wednesday in March 1923"
+}
+
+test "days at both ends of a year aren't made to sound like one winter" {
+  turn_of_year = PartialDate(Account { year: "192?", month: "12" }).plus_days(10)
+  expect turn_of_year.combine(PartialDate(Account { year: "1921" })).describe()
+    == "a day from 1 January to 10 January or from 11 December to 31 December in 1921"
+}
+
+test "words that allow more than the possible days say so" {
+  expect words(Account { year: "19?5" }, 10)
+    == "a day in the years 1905 to 1996 (only 3,650 of those 33,603 days are possible)"
+
+  // 19 February is possible in a common year, but not in the three leap years.
+  expect words(Account { year: "192?", month: "03" }, -10)
+    == "a day from 19 February to 21 March in the 1920s (only 310 of those 313 days are possible)"
+}
+
+test "a date prints as its description" {
+  expect "{PartialDate(Account { year: "192?" })}" == "a day in the 1920s"
+}
