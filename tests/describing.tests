@@ -1,5 +1,8 @@
 import partial_dates { Account, PartialDate }
+import time
 import ./helpers { between, on }
+import ./model { Memory, Shift }
+import ./reader
 
 fn words(said: Account, shift: Int = 0) -> Text { PartialDate(said).plus_days(shift).describe() }
 
@@ -77,4 +80,59 @@ test "words that allow more than the possible days say so" {
 
 test "a date prints as its description" {
   expect "{PartialDate(Account { year: "192?" })}" == "a day in the 1920s"
+}
+
+// A reader of the words has to be left with every possible day, and be told if there are any
+// others.
+fn expect_honest(date: PartialDate, possible: [Int]) {
+  description = date.describe()
+  (said, remark) = description.cut_text(" (")
+  fitting = reader.days_fitting(said)
+  expect Set.of(fitting).has_all(Set.of(possible))
+  if fitting.size == possible.size {
+    expect remark is none
+  } else {
+    expect remark
+      == "only {possible.size.with_commas()} of those {fitting.size.with_commas()} days are possible)"
+  }
+}
+
+test "the description of an account allows exactly its days" (memory: Memory) {
+  (date, days) = model.both(memory)
+  expect reader.days_fitting(date.describe()) == days
+}
+
+test "the description of a shifted date is honest" (memory: Memory, shift: Shift) {
+  (date, days) = model.both(memory)
+  expect_honest(date.plus_days(shift), days.map(day => day + shift))
+}
+
+// Both accounts are made to fit one day, so they never contradict each other.
+test "the description of a shifted and combined date is honest" (a: Memory, b: Memory) {
+  shift = (b.truth - a.truth) % 1000
+  (first, first_days) = model.both(a)
+  (second, second_days) = model.both(Memory { ..b, truth: a.truth + shift })
+  allowed = Set.of(second_days)
+  days = first_days.map(day => day + shift).filter(day => allowed.has(day))
+  expect_honest(first.plus_days(shift).combine(second), days)
+}
+
+// Generated accounts tend to be narrow, so these are wide ones with every shift up to a year.
+test "the descriptions of wide dates are honest, whatever the shift" {
+  date = PartialDate(
+    each(
+      Account { year: "189?", month: "03" },
+      Account { year: "190?", season: :winter, weekday: :sunday },
+      Account { earliest_year: 1890, latest_year: 1910, year: "1??5" },
+      Account { earliest_year: 1895, latest_year: 1905, day: "?1" },
+      Account { earliest_year: 1899, latest_year: 1904, month: "?2", day: "2?" },
+      Account { year: "1896", day: "1?" },
+    )
+  )
+
+  start = model.date_at(0)
+  days = date.possible_days().map(day => time.days_between(start, day))
+  for shift in 0..=366 {
+    expect_honest(date.plus_days(shift), days.map(day => day + shift))
+  }
 }

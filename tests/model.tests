@@ -33,6 +33,7 @@ pub fn dates_at(positions: [Int]) -> List<Date> { positions.map(date_at) }
 
 // These stay far enough from the calendar's ends to leave room for a shift.
 pub type Position = Int where 1100 <= it <= 9400
+pub type Shift = Int where -1000 <= it <= 1000
 pub type Margin = Int where 0 <= it <= 11
 pub type Leeway = Int where 0 <= it <= 800
 

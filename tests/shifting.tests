@@ -1,6 +1,6 @@
 import partial_dates { Account, OutsideCalendar, PartialDate }
 import ./helpers { listed, on }
-import ./model { Memory }
+import ./model { Memory, Shift }
 
 test "a shift keeps the gaps between possible days" {
   tuesdays = PartialDate(Account { year: "1923", month: "03", weekday: :tuesday })
@@ -25,8 +25,6 @@ test "a shift is refused if one possible day would leave the calendar" {
   expect PartialDate(Account { year: each("1923", "2023") })
     .plus_days(days) fails OutsideCalendar {}
 }
-
-type Shift = Int where -1000 <= it <= 1000
 
 test "shifting agrees with the model, and can be undone" (memory: Memory, shift: Shift) {
   (date, days) = model.both(memory)

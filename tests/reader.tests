@@ -1,0 +1,103 @@
+// Reads a description as a person would, and finds the model's days that fit it. It shares nothing
+// with the code that writes descriptions, and panics at a word that it doesn't know.
+import ./model { Day }
+
+const months: List<Text> =
+  "January February March April May June July August September October November December".words()
+    .map(word => copy word)
+
+// Returns the positions of the days that fit, in the model's calendar.
+pub fn days_fitting(description: Str) -> List<Int> {
+  plain = description.replace(",", "")
+  words = plain.words().list()
+  var fitting = List.filled_by(model.calendar.size, position => position), at = 0
+  while at < words.size { at += read_phrase(words[at..], edit fitting) }
+  fitting
+}
+
+// Keeps the days that fit the phrase that `words` begins with, and returns its length in words.
+fn read_phrase(words: [Str], edit fitting: List<Int>) -> Int {
+  match words {
+    ["a", "day", ..] => 2
+    ["a", weekday, ..] => keep(edit fitting, 2, day => day.weekday.name == weekday.lower_ascii())
+    ["on" | "and", ..] => 1
+    ["of", "a", "month", ..] => 3
+    ["in", "a", "year", "of", "the", "form", form, ..] =>
+      keep(edit fitting, 7, day => model.matches(form, "{day.year}"))
+    ["in", "the", "years", from, "to", to, ..] =>
+      keep(edit fitting, 6, day => number(from) <= day.year <= number(to))
+    ["in", "the", decade, ..] => keep(edit fitting, 3, day => "{day.year / 10}0s" == decade)
+    ["in", year, ..] if is_year(year) => keep(edit fitting, 2, day => day.year == number(year))
+    [year, ..] if is_year(year) => keep(edit fitting, 1, day => day.year == number(year))
+    ["in" | "of", ..] => {
+      (listed, size) = read_list(words[1..], word => month_of(word))
+      keep(edit fitting, 1 + size, day => listed.has(day.month))
+    }
+    ["the", ..] => {
+      (listed, size) = read_list(words[1..], word => ordinal_of(word))
+      keep(edit fitting, 1 + size, day => listed.has(day.day))
+    }
+    ["from", "the", from, "to", "the", to, ..] => {
+      (listed, _) = read_list([from, "to", to], word => ordinal_of(word))
+      keep(edit fitting, 6, day => listed.has(day.day))
+    }
+    ["from", from, "to", to, ..] =>
+      keep(edit fitting, 4, day => number(from) <= day.year <= number(to))
+    ["from", _, _, _, "to", ..] =>
+      keep(edit fitting, 8, day => date_of(words[1..]) <= key(day) <= date_of(words[5..]))
+    ["from", _, _, "to", _, _, "or", "from", ..] =>
+      keep(edit fitting, 13, day => is_within(words, day) or is_within(words[7..], day))
+    ["from", _, _, "to", ..] => keep(edit fitting, 6, day => is_within(words, day))
+    ["no", "earlier", "than", ..] => keep(edit fitting, 6, day => key(day) >= date_of(words[3..]))
+    ["no", "later", "than", ..] => keep(edit fitting, 6, day => key(day) <= date_of(words[3..]))
+    else => {
+      named = words.filter(word => word != "or")
+      dates = named.chunks(3).map(date => date_of(date))
+      keep(edit fitting, words.size, day => dates.has(key(day)))
+    }
+  }
+}
+
+fn keep(edit fitting: List<Int>, phrase_size: Int, fits: fn(Day) -> Bool) -> Int {
+  fitting.retain(position => fits(model.calendar[position]))
+  phrase_size
+}
+
+// Reads a list such as "1st to 6th 15th or 31st", and also returns its length in words.
+fn read_list(words: [Str], value_of: fn(Str) -> Int?) -> (List<Int>, Int) {
+  var values = List<Int>()
+  for at, word in words {
+    if word == "or" or word == "to" { continue }
+    value = value_of(word) else return (values, at)
+    from = if at > 0 and words[at - 1] == "to" { values[values.size - 1] } else { value }
+    for listed in from..=value { values.push(listed) }
+  }
+
+  (values, words.size)
+}
+
+// The words begin as in "from 11 March to 10 April".
+fn is_within(words: [Str], day: Day) -> Bool {
+  month_day_of(words[1..]) <= day.month * 100 + day.day <= month_day_of(words[4..])
+}
+
+// Dates are compared as numbers, such as 19230313.
+fn key(day: Day) -> Int { day.year * 10_000 + day.month * 100 + day.day }
+fn date_of(words: [Str]) -> Int { number(words[2]) * 10_000 + month_day_of(words) }
+
+fn month_day_of(words: [Str]) -> Int {
+  (month_of(words[1]) else panic("that isn't a month")) * 100 + number(words[0])
+}
+
+fn month_of(word: Str) -> Int? { months.find_where(month => month == word).map(at => at + 1) }
+
+fn ordinal_of(word: Str) -> Int? {
+  if ["st", "nd", "rd", "th"].any(suffix => word.ends_with(suffix)) {
+    word[..word.size - 2].to_int()
+  } else {
+    none
+  }
+}
+
+fn is_year(word: Str) -> Bool { word.size == 4 and word.to_int() is not none }
+fn number(word: Str) -> Int { word.to_int() else panic("that isn't a number") }
