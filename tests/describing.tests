@@ -39,7 +39,9 @@ test "days of the month" {
   expect words(Account { year: "1923", month: "03", day: "?1" })
     == "the 1st, 11th, 21st or 31st of March 1923"
   expect words(Account { year: "1923", month: "03", day: "1?" })
-    == "a day from the 10th to the 19th of March 1923"
+    == "a day from 10 March 1923 to 19 March 1923"
+  expect words(Account { year: "192?", month: "03", day: "1?" })
+    == "a day from the 10th to the 19th of March in the 1920s"
 }
 
 test "weekdays" {
@@ -67,6 +69,13 @@ test "days at both ends of a year aren't made to sound like one winter" {
   turn_of_year = PartialDate(Account { year: "192?", month: "12" }).plus_days(10)
   expect turn_of_year.combine(PartialDate(Account { year: "1921" })).describe()
     == "a day from 1 January to 10 January or from 11 December to 31 December in 1921"
+}
+
+test "a few stretches are listed, where that's shorter or more exact" {
+  expect words(Account { earliest_year: 1800, latest_year: 1999, year: "1?23" }, 1)
+    == "a day from 2 January 1823 to 1 January 1824 or from 2 January 1923 to 1 January 1924"
+  expect words(Account { year: "1923", month: "?2", not_after: on("1923-12-01") }, 5)
+    == "a day from 6 February 1923 to 5 March 1923 or on 6 December 1923"
 }
 
 test "words that allow more than the possible days say so" {
@@ -127,6 +136,7 @@ test "the descriptions of wide dates are honest, whatever the shift" {
       Account { earliest_year: 1895, latest_year: 1905, day: "?1" },
       Account { earliest_year: 1899, latest_year: 1904, month: "?2", day: "2?" },
       Account { year: "1896", day: "1?" },
+      Account { year: "1899", month: "?2", not_after: on("1899-12-01") },
     )
   )
 

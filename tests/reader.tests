@@ -20,7 +20,11 @@ fn read_phrase(words: [Str], edit fitting: List<Int>) -> Int {
   match words {
     ["a", "day", ..] => 2
     ["a", weekday, ..] => keep(edit fitting, 2, day => day.weekday.name == weekday.lower_ascii())
-    ["on" | "and", ..] => 1
+    ["on", "the", ..] | ["and", ..] => 1
+    ["on", ..] | ["from", _, _, _, "to", ..] if not is_year(words[1]) and words[1] != "the" => {
+      stretches = read_stretches(words)
+      keep(edit fitting, words.size, day => stretches.any(((from, to)) => from <= key(day) <= to))
+    }
     ["of", "a", "month", ..] => 3
     ["in", "a", "year", "of", "the", "form", form, ..] =>
       keep(edit fitting, 7, day => model.matches(form, "{day.year}"))
@@ -43,8 +47,6 @@ fn read_phrase(words: [Str], edit fitting: List<Int>) -> Int {
     }
     ["from", from, "to", to, ..] =>
       keep(edit fitting, 4, day => number(from) <= day.year <= number(to))
-    ["from", _, _, _, "to", ..] =>
-      keep(edit fitting, 8, day => date_of(words[1..]) <= key(day) <= date_of(words[5..]))
     ["from", _, _, "to", _, _, "or", "from", ..] =>
       keep(edit fitting, 13, day => is_within(words, day) or is_within(words[7..], day))
     ["from", _, _, "to", ..] => keep(edit fitting, 6, day => is_within(words, day))
@@ -74,6 +76,27 @@ fn read_list(words: [Str], value_of: fn(Str) -> Int?) -> (List<Int>, Int) {
   }
 
   (values, words.size)
+}
+
+// Reads alternatives such as "on 1 March 1923 or from 5 March 1923 to 9 March 1923".
+fn read_stretches(words: [Str]) -> List<(Int, Int)> {
+  var stretches = List<(Int, Int)>(), at = 0
+  while at < words.size {
+    match words[at..] {
+      ["or", ..] => at += 1
+      ["on", ..] => {
+        stretches.push((date_of(words[at + 1..]), date_of(words[at + 1..])))
+        at += 4
+      }
+      ["from", _, _, _, "to", ..] => {
+        stretches.push((date_of(words[at + 1..]), date_of(words[at + 5..])))
+        at += 8
+      }
+      else => panic("that isn't a stretch of days")
+    }
+  }
+
+  stretches
 }
 
 // The words begin as in "from 11 March to 10 April".

@@ -3,11 +3,11 @@
 
 import time { Date, Day, Month, Year, month_names }
 import ../core/account { Weekday }
-import ../core/day_set { DaySet }
+import ../core/day_set { DaySet, Run }
 import ./facts { Fact, MonthDay }
 import ./outline { Outline }
 
-// Up to this many days, months or days of the month in a row are named one by one.
+// Up to this many things are named one by one.
 const longest_list = 3
 
 pub fn describe(days: DaySet) -> Text {
@@ -17,13 +17,25 @@ pub fn describe(days: DaySet) -> Text {
   if count <= longest_list { return alternatives(days.dates().map(date_words)) }
 
   outline = Outline.of(days)
+  is_exact = outline.fitting == days
   clauses = clauses_of(outline.facts)
   words =
     within_the_year(clauses) + across_the_years(clauses, outline.first_year, outline.last_year)
-  if outline.fitting == days { return words }
+  if days.runs.size <= longest_list {
+    listed = "a day {alternatives(days.runs.map(run_words))}"
+    if not is_exact or listed.size < words.size { return listed }
+  }
+
+  if is_exact { return words }
 
   total = outline.fitting.count()
   "{words} (only {count.with_commas()} of those {total.with_commas()} days are possible)"
+}
+
+fn run_words(run: Run) -> Text {
+  first = date_words(Date.from_day_number(run.first))
+  last = date_words(Date.from_day_number(run.last))
+  if run.first == run.last { "on {first}" } else { "from {first} to {last}" }
 }
 
 // An outline's facts, by kind. It never needs two of one kind, as one would imply the other.
