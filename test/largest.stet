@@ -1,0 +1,26 @@
+// Runs the widest and the most broken-up dates that the calendar allows through each operation.
+import partial_dates { Account, PartialDate }
+
+fn check(holds: Bool, what: Str) {
+  if not holds { panic("wrong for the whole calendar: {what}") }
+}
+
+fn main() {
+  any_day = PartialDate(Account {})
+  check(any_day.possible_days().size == 3_652_425, "the list of days")
+  check(any_day.describe() == "a day in the years 0000 to 9999", "the description of any day")
+
+  // The calendar runs from a Saturday to a Friday, so there's room to move Fridays back.
+  fridays = PartialDate(Account { weekday: :friday })
+  thursdays = fridays.plus_days(-1)
+  check(fridays.day_count() == 521_775, "the number of Fridays")
+  check(fridays.combine(any_day) == fridays, "combining")
+  check(thursdays == PartialDate(Account { weekday: :thursday }), "shifting")
+  check(thursdays.compared_with(fridays) == :unknown, "comparing")
+  check(thursdays.days_until(fridays).greatest == 3_652_419, "the greatest time")
+  check(thursdays.days_apart(fridays).least == 1, "the least time")
+  check(
+    thursdays.describe() == "a Thursday in the years 0000 to 9999",
+    "the description of Thursdays",
+  )
+}
