@@ -21,3 +21,13 @@
 5. The time between two dates is never less than the least or more than the greatest that I'm told,
    and both of those can really happen.
 6. A description claims only what is known. It never rules out a day that's still possible.
+
+## Other rules that a user would notice
+- A description names months and never a season, since readers take seasons in different ways.
+- The description of an account that hasn't been shifted allows exactly its possible days.
+- Up to three possible days are named one by one. Up to three stretches of days are too, where
+  that's shorter or more exact than a pattern.
+- A description that can't be exact leaves out a clause that rules out no more than one day in twenty.
+- A description writes a year with four digits, and says "the years 1900 to 1909" and not "the 1900s".
+- A month or a day that's well written but doesn't exist, such as the month "13", is a
+  `Contradiction`, and not `BadDigits`.

@@ -1,4 +1,98 @@
 # Partly Known Dates
 
-A Stet package for dates with missing digits, vague seasons or bounds. It keeps track of exactly
-which days remain possible.
+A Stet package for dates with missing digits, vague seasons or bounds, such as "some March in the
+1920s". A `PartialDate` is the exact set of days that remain possible, and it stays exact as you
+combine, shift and compare it.
+
+Add it to your project with `stet add PATH_TO_THIS_FOLDER local/partial_dates`.
+
+```stet
+import local/partial_dates { Account, PartialDate }
+
+fn main() {
+  letter = PartialDate(Account { year: "192?", month: "03" })
+  register = PartialDate(Account { earliest_year: 1900, latest_year: 1950, year: "19?3", weekday: :tuesday })
+  birth = letter.combine(register) catch e {
+    Console.print("The sources disagree: {e}")
+    return
+  }
+
+  voyage = PartialDate(Account { year: "1924", season: :summer })
+  Console.print("{birth}")                        // a Tuesday in March 1923
+  Console.print("{birth.plus_days(40)}")          // a Sunday from 15 April to 6 May in 1923
+  Console.print("{birth.compared_with(voyage)}")  // certainly earlier
+  Console.print("{birth.days_until(voyage)}")     // from 432 days later to 544 days later
+}
+```
+
+demo/main.stet is a longer example.
+
+## Saying what's known
+Give an `Account` the parts that you know, and leave out the rest. A possible day fits all of them.
+
+| Part | What it takes |
+|-|-|
+| `earliest_year`, `latest_year` | The outer range of years, including both ends. They default to 0 and 9999. Each is a `time.Year`, so check a number from outside with `time.Year.of`. |
+| `year` | Four digits, with a `?` for each that's missing, as in `"19?5"`. |
+| `month`, `day` | Two digits in the same way, as in `"03"` and `"?1"`, or one known digit, as in `"3"`. |
+| `weekday` | `:monday` to `:sunday`. |
+| `season`, `hemisphere` | `:spring`, `:summer`, `:autumn` or `:winter`, and `:northern` (the default) or `:southern`. |
+| `not_before`, `not_after` | A `time.Date`, which may be the day itself. |
+
+`PartialDate(account)` fails with `BadDigits` if a part is written in another way, and with
+`Contradiction` if no day fits, as with 30 February or a wrong weekday.
+
+- **The calendar is Gregorian,** from the year 0 to 9999. Convert an Old Style date first.
+- **A season is three whole months.** Northern spring is March to May, and southern spring is
+  September to November.
+- **A year is the year of the day itself,** so northern winter in `"1920"` is January, February or
+  December 1920. For the winter of 1920 to 1921, give the season, with bounds in those two summers.
+
+## Using a date
+| Call | What it gives |
+|-|-|
+| `a.combine(b)` | The days that both allow. It fails with `Contradiction` if there are none. |
+| `a.plus_days(n)` | Each possible day, `n` days later, or earlier if `n` is negative. It fails with `OutsideCalendar` if any would leave the years 0 to 9999, so give an outer range to a date that you'll shift. |
+| `a.is_certainly_before(b)` | Whether all of a's days come before all of b's. |
+| `a.could_be_before(b)` | Whether one of a's days comes before one of b's. |
+| `a.compared_with(b)` | `:earlier`, `:earlier_or_same`, `:same`, `:same_or_later`, `:later` or `:unknown`. |
+| `a.days_until(b)` | The `least` and `greatest` days from a to b, which are negative where b is earlier. |
+| `a.days_apart(b)` | The `least` and `greatest` days between them, whichever comes first. |
+| `a.could_be(day)` | Whether a `time.Date` is possible. |
+| `a.earliest()`, `a.latest()`, `a.day_count()`, `a.possible_days()` | The possible days. |
+| `a.describe()` | The date in English. |
+| `a == b` | Whether they have the same possible days, which doesn't make them the same day. |
+
+Two dates are always taken to be independent. So `a.days_until(a.plus_days(10))` is a range, and
+not just 10, unless a is a single day.
+
+Dates, orders, times between dates and failures all print as English. A date's description is made
+from its possible days, and never rules one out. If its words allow other days too, it says so:
+
+    a day from 19 February to 21 March in the 1920s (only 310 of those 313 days are possible)
+
+Making or describing a date takes time in proportion to the years that it spans. Describing takes
+about 5 ms for a century, and a second for the whole calendar. The other calls take a few
+milliseconds at most, apart from listing millions of days.
+
+## What's proved
+For every input:
+- A new date's possible days are exactly those that fit every part of its account. It's refused only
+  if its digits are badly written or no day fits.
+- Combining keeps exactly the days that both dates allow, and fails exactly when there are none.
+- A shift moves every possible day and adds none. It fails exactly when one would leave the calendar.
+- A date is called certainly earlier exactly when all its days come before all of the other's. The
+  other answers of `compared_with` and `could_be_before` are exact too.
+- The time between any two possible days is within the least and the greatest, and some pair of days
+  reaches each of those, for both `days_until` and `days_apart`.
+- `earliest` and `latest` are the first and the last possible day.
+- No index is out of range, and no arithmetic overflows.
+
+## What's checked or only tested
+- The facts in a description, such as its weekday or its months, are checked against every possible
+  day on each call, and it's proved that only those that pass are kept.
+- Putting those facts into English, and naming a few days or stretches outright, is only tested. The
+  tests read the words back into days, and compare those with the possible ones.
+- The words for orders and times, `day_count`, `possible_days` and `==` are only tested.
+
+The tests also compare the package with a plain model that has a calendar of its own.
