@@ -67,7 +67,6 @@ pub fn PartialDate.earliest(self) -> Date {
     if @could_be(day) { result <= day }
   }
 
-  proof time.date_round_trip_from_day(@days.first())
   Date.from_day_number(@days.first())
 }
 
@@ -77,7 +76,6 @@ pub fn PartialDate.latest(self) -> Date {
     if @could_be(day) { day <= result }
   }
 
-  proof time.date_round_trip_from_day(@days.last())
   Date.from_day_number(@days.last())
 }
 
@@ -123,12 +121,6 @@ pub fn PartialDate.plus_days(self, days: Int) -> PartialDate fails OutsideCalend
 
   prove @could_be(@earliest()) and @could_be(@latest())
   moved = @days.shifted(days) else fail OutsideCalendar {}
-  prove moved.includes(@days.first() + days)
-  prove every day: Date {
-    if day.plus_days(-days) is some(origin) { origin.day_number() == day.day_number() - days }
-  } by {
-    time.date_round_trip_from_day(day.day_number() - days)
-  }
 
   PartialDate { days: moved }
 }

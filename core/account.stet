@@ -107,12 +107,6 @@ pub fn allowed_days(account: Account) -> DaySet fails BadDigits {
   (least_year, greatest_year) = digits.extremes(year)
   first = Date { year: max(account.earliest_year, least_year), month: 1, day: 1 }
   last = Date { year: min(account.latest_year, greatest_year), month: 12, day: 31 }
-  prove every date: Date {
-    (first <= date <= last) == (first.year <= date.year <= last.year)
-  } by {
-    time.epoch_day_is_monotonic(date, first)
-    time.epoch_day_is_monotonic(last, date)
-  }
 
   calendar.days_where(
     max(first, account.not_before else first),

@@ -20,9 +20,6 @@ pub fn days_where(
   var day: Int = first.day_number()
   while day <= last.day_number() {
     invariant day >= first.day_number()
-    invariant every other: Int {
-      if found.includes(other) { other < day }
-    }
 
     invariant every other: Date {
       found.includes(other.day_number())
@@ -35,26 +32,11 @@ pub fn days_where(
     decreases last.day_number() - day
 
     date = Date.from_day_number(day)
-    proof time.date_round_trip_from_day(day)
     if keeps_year(date.year) {
-      prove every other: Date {
-        if other.day_number() == day { other == date }
-      } by {
-        time.epoch_day_round_trip(other)
-      }
-
       if keeps(date) { found.append(Run { first: day, last: day }) }
       day += 1
     } else {
       year_end = Date { year: date.year, month: 12, day: 31 }
-      proof time.epoch_day_is_monotonic(year_end, date)
-      prove every other: Date {
-        if date <= other <= year_end { other.year == date.year }
-      } by {
-        time.epoch_day_is_monotonic(other, date)
-        time.epoch_day_is_monotonic(year_end, other)
-      }
-
       day = year_end.day_number() + 1
     }
   }

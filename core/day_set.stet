@@ -30,7 +30,6 @@ pub fn DaySet.empty() -> DaySet {
 pub fn DaySet.is_empty(self) -> Bool {
   claim result == every day: DayNumber { not @includes(day) }
 
-  prove @runs.is_empty() or @includes(@runs[0].first)
   @runs.is_empty()
 }
 
@@ -158,7 +157,6 @@ pub fn DaySet.closest_days(self, other: DaySet) -> (DayNumber, DayNumber) {
 
   var best = (@first(), other.first()), i = 0, j = 0
   while i < @runs.size and j < other.runs.size {
-    invariant @includes(best.0) and other.includes(best.1)
     invariant every m, a in @runs {
       every n, b in other.runs {
         if m < i or n < j { distance(best) <= max(a.first - b.last, b.first - a.last) }

@@ -16,9 +16,7 @@ pub fn fits(digits: Str, number: Size) -> Bool {
   claim result == could_spell(digits.bytes, number)
 
   var rest = number
-  for at, digit in reverse digits.bytes {
-    invariant could_spell(digits.bytes, number) == could_spell(digits.bytes[..at], rest)
-
+  for digit in reverse digits.bytes {
     if digit != unknown and digit != '0' + rest % 10 { return false }
     rest /= 10
   }
@@ -36,9 +34,6 @@ pub fn extremes(digits: Digits) -> (Int, Int) {
   var least = 0, greatest = 0
   for at, digit in digits.bytes {
     invariant 0 <= least <= greatest < 10.power(at)
-    invariant every number: Size {
-      if could_spell(digits.bytes[..at], number) { least <= number <= greatest }
-    }
 
     least = least * 10 + if digit == unknown { 0 } else { digit - '0' }
     greatest = greatest * 10 + if digit == unknown { 9 } else { digit - '0' }

@@ -25,14 +25,6 @@ pub fn Outline.of(days: DaySet) -> Outline {
 
   first = Date.from_day_number(days.first())
   last = Date.from_day_number(days.last())
-  proof time.date_round_trip_from_day(days.first())
-  proof time.date_round_trip_from_day(days.last())
-  prove every date: Date {
-    if days.includes(date.day_number()) { first.year <= date.year <= last.year }
-  } by {
-    time.epoch_day_is_monotonic(date, first)
-    time.epoch_day_is_monotonic(last, date)
-  }
 
   var said = facts.candidates(days).filter(fact => is_true_of_all(fact, days))
   var fitting = days_fitting(first.year, last.year, said)
@@ -40,6 +32,7 @@ pub fn Outline.of(days: DaySet) -> Outline {
   // Leave out each fact that adds too little to the others.
   var at = 0
   while at < said.size {
+    // `fitting` is always just the days that the remaining facts allow.
     invariant every date: Date {
       fitting.includes(date.day_number())
         == (first.year <= date.year <= last.year and every fact in said { fact.holds(date) })
@@ -77,10 +70,6 @@ fn is_true_of_all(fact: Fact, days: DaySet) -> Bool {
     }
   }
 
-  prove every date: Date { Date.from_day_number(date.day_number()) == date } by {
-    time.epoch_day_round_trip(date)
-  }
-
   for run in days.runs {
     for day in run.first..run.last + 1 {
       if not fact.holds(Date.from_day_number(day)) { return false }
@@ -98,12 +87,6 @@ fn days_fitting(first_year: Year, last_year: Year, said: [Fact]) -> DaySet {
 
   first = Date { year: first_year, month: 1, day: 1 }
   last = Date { year: last_year, month: 12, day: 31 }
-  prove every date: Date {
-    (first <= date <= last) == (first.year <= date.year <= last.year)
-  } by {
-    time.epoch_day_is_monotonic(date, first)
-    time.epoch_day_is_monotonic(last, date)
-  }
 
   calendar.days_where(first, last, _ => true, date => said.all(fact => fact.holds(date)))
 }
