@@ -43,6 +43,19 @@ pub type PartialDate { days: DaySet }
 // Two dates are equal if they have the same possible days. That doesn't make them the same day.
 pub PartialDate is Equal
 
+pub proof fn equal_dates_have_the_same_days(a: PartialDate, b: PartialDate) {
+  claim (a == b) == every day: Date { a.could_be(day) == b.could_be(day) }
+
+  if every day: Date { a.could_be(day) == b.could_be(day) } {
+    prove every day: time.DayNumber { a.days.includes(day) == b.days.includes(day) } by {
+      time.date_round_trip_from_day(day)
+      prove a.could_be(Date.from_day_number(day)) == b.could_be(Date.from_day_number(day))
+    }
+
+    day_set.same_days_same_runs(a.days, b.days)
+  }
+}
+
 // Returns the date whose possible days are those that fit every part of the account.
 pub fn PartialDate.new(said: Account) -> PartialDate fails BadDigits | Contradiction {
   claim (fails BadDigits(_)) == not said.is_well_formed()
@@ -80,10 +93,19 @@ pub fn PartialDate.latest(self) -> Date {
 }
 
 // Returns how many days are possible.
-pub fn PartialDate.day_count(self) -> Int { @days.count() }
+pub fn PartialDate.day_count(self) -> Int {
+  claim result == @possible_days().size
+
+  @days.count()
+}
 
 // Lists the possible days, from the earliest to the latest.
-pub fn PartialDate.possible_days(self) -> List<Date> { @days.dates() }
+pub fn PartialDate.possible_days(self) -> List<Date> {
+  claim every day: Date { result.has(day) == @could_be(day) }
+  claim day_set.is_rising(result)
+
+  @days.dates()
+}
 
 // Describes the date in English, as in "a Tuesday in March in the 1920s". Every possible day fits
 // the words. If other days fit them too, the description ends by saying how many are possible.

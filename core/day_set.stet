@@ -1,5 +1,7 @@
 // Sets of days, kept as runs of consecutive days, so that a century takes no more room than a week.
 
+part day_set_lemmas
+
 import time { Date, DayNumber }
 
 // The days from `first` to `last`, including both.
@@ -60,24 +62,55 @@ pub fn DaySet.last(self) -> DayNumber {
   @runs[@runs.size - 1].last
 }
 
+// How many days of the calendar pass a test, if they're counted one by one.
+pub spec fn count_days(passes: fn(Int) -> Bool) -> Int {
+  range_list(-719_528, 2_932_897).count(passes)
+}
+
 pub fn DaySet.count(self) -> Int {
+  claim result == count_days(day => @includes(day))
+  claim result == total_size(@runs)
+
   var total = 0
   for at, run in @runs {
     invariant total == 0 or (at > 0 and 0 < total <= @runs[at - 1].last - @runs[0].first + 1)
+    invariant total == total_size(@runs[..at])
 
     total += run.last - run.first + 1
   }
 
+  proof runs_add_up(self, @runs.size, 2_932_897)
   total
 }
 
+pub spec fn total_size(runs: [Run]) -> Int { runs.sum(run => run.last - run.first + 1) }
+
 pub fn DaySet.dates(self) -> List<Date> {
+  claim every date: Date { result.has(date) == @includes(date.day_number()) }
+  claim is_rising(result)
+  claim result.size == @count()
+
   var dates = List<Date>()
-  for run in @runs {
-    for day in run.first..=run.last { dates.push(Date.from_day_number(day)) }
+  for at, run in @runs {
+    invariant is_rising(dates)
+    invariant every date in dates { at > 0 and date.day_number() <= @runs[at - 1].last }
+
+    for day in run.first..run.last + 1 {
+      invariant is_rising(dates)
+      invariant every date in dates { date.day_number() < day }
+
+      dates.push(Date.from_day_number(day))
+    }
   }
 
   dates
+}
+
+// Whether the dates are in order, with none repeated.
+pub spec fn is_rising(dates: [Date]) -> Bool {
+  every j in 0..dates.size {
+    every i in 0..j { dates[i] < dates[j] }
+  }
 }
 
 // Adds days that come after all those in the set.
