@@ -1,4 +1,5 @@
 import partial_dates { Account, BadDigits, Contradiction, PartialDate }
+import ./calendar
 import ./helpers { listed, on }
 import ./model { Memory }
 
@@ -103,7 +104,7 @@ test "dates are equal when they have the same possible days" {
 
 test "an account allows the same days as in the model" (memory: Memory) {
   (date, days) = model.both(memory)
-  expect date.possible_days() == model.dates_at(days)
+  expect date.possible_days() == calendar.dates_at(days)
   expect date.day_count() == days.size
-  expect date.could_be(model.date_at(memory.truth))
+  expect date.could_be(calendar.date_at(model.truth_of(memory)))
 }

@@ -1,4 +1,5 @@
 import partial_dates { Account, Contradiction, PartialDate }
+import ./calendar
 import ./helpers { listed }
 import ./model { Memory }
 
@@ -26,12 +27,15 @@ test "three accounts can contradict each other when no two do" {
 
 test "combining agrees with the model" (a: Memory, b: Memory, is_one_event: Bool) {
   (first, first_days) = model.both(a)
-  (second, second_days) = model.both(if is_one_event { Memory { ..b, truth: a.truth } } else { b })
+  truth = model.truth_of(if is_one_event { a } else { Memory { ..b, era: a.era } })
+  (second, second_days) = model.both_of(model.account_of(b, truth))
+  expect (first == second) == (first_days == second_days)
+
   allowed = Set.of(second_days)
   days = first_days.filter(day => allowed.has(day))
   if days.is_empty() {
     expect first.combine(second) fails Contradiction {}
   } else {
-    expect first.combine(second).possible_days() == model.dates_at(days)
+    expect first.combine(second).possible_days() == calendar.dates_at(days)
   }
 }

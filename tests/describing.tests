@@ -1,5 +1,4 @@
 import partial_dates { Account, PartialDate }
-import time
 import ./helpers { between, on }
 import ./model { Memory, Shift }
 import ./reader
@@ -111,16 +110,21 @@ test "the description of an account allows exactly its days" (memory: Memory) {
   expect reader.days_fitting(date.describe()) == days
 }
 
-test "the description of a shifted date is honest" (memory: Memory, shift: Shift) {
+test "the description of a shifted date is honest" (memory: Memory, drawn: Shift) {
   (date, days) = model.both(memory)
+  shift = model.shift_within_calendar(model.days_of_shift(drawn, memory), days)
   expect_honest(date.plus_days(shift), days.map(day => day + shift))
 }
 
 // Both accounts are made to fit one day, so they never contradict each other.
-test "the description of a shifted and combined date is honest" (a: Memory, b: Memory) {
-  shift = (b.truth - a.truth) % 1000
+test "the description of a shifted and combined date is honest" (
+  a: Memory,
+  b: Memory,
+  drawn: Shift,
+) {
   (first, first_days) = model.both(a)
-  (second, second_days) = model.both(Memory { ..b, truth: a.truth + shift })
+  shift = model.shift_within_calendar(model.days_of_shift(drawn, a), first_days)
+  (second, second_days) = model.both_of(model.account_of(b, model.truth_of(a) + shift))
   allowed = Set.of(second_days)
   days = first_days.map(day => day + shift).filter(day => allowed.has(day))
   expect_honest(first.plus_days(shift).combine(second), days)
@@ -128,7 +132,7 @@ test "the description of a shifted and combined date is honest" (a: Memory, b: M
 
 // Generated accounts tend to be narrow, so these are wide ones with every shift up to a year.
 test "the descriptions of wide dates are honest, whatever the shift" {
-  date = PartialDate(
+  (date, days) = model.both_of(
     each(
       Account { year: "189?", month: "03" },
       Account { year: "190?", season: :winter, weekday: :sunday },
@@ -140,8 +144,6 @@ test "the descriptions of wide dates are honest, whatever the shift" {
     )
   )
 
-  start = model.date_at(0)
-  days = date.possible_days().map(day => time.days_between(start, day))
   for shift in 0..=366 {
     expect_honest(date.plus_days(shift), days.map(day => day + shift))
   }

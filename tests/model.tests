@@ -1,46 +1,37 @@
-// A slow, plain model of the package, and generated accounts to compare the two on. The model has a
-// calendar of its own, which it makes by counting days.
-import partial_dates { Account, Hemisphere, PartialDate, Season, Weekday }
-import time { Date }
+// A slow, plain model of the package, and generated accounts to compare the two on.
+import partial_dates { Account, Hemisphere, PartialDate, Season }
+import time { Year }
+import ./calendar { Day, date_at, day_at, last_position, year_starts }
 
-pub data Day { year: Int, month: Int, day: Int, weekday: Weekday }
+// The part of the calendar that a generated account is about. Most are where something changes.
+pub type Era =
+  | first_years
+  | around_100
+  | around_1000
+  | around_1900  // This isn't a leap year, and 2000 is.
+  | around_2000
+  | last_years
+  | around(Year)
 
-// These years have two leap years, two changes of decade, and 1900, which isn't a leap year.
-pub const calendar: List<Day> = count_days()
-
-fn count_days() -> List<Day> {
-  var days = List<Day>()
-  for year in 1886..=1914 {
-    february = if year % 4 == 0 and year != 1900 { 29 } else { 28 }
-    for at, length in [31, february, 31, 30, 31, 30, 31, 31, 30, 31, 30, 31] {
-      for day in 1..=length {
-        // 1 January 1886 was a Friday.
-        days.push(Day { year, month: at + 1, day, weekday: Weekday.all[(4 + days.size) % 7] })
-      }
-    }
-  }
-
-  days
+table middle_year(era: Era) -> Int {
+  :first_years  => 0
+  :around_100   => 100
+  :around_1000  => 1000
+  :around_1900  => 1900
+  :around_2000  => 2000
+  :last_years   => 10_000
+  :around(year) => year
 }
 
-// The model knows a day by its position in the calendar.
-pub fn date_at(position: Int) -> Date {
-  day = calendar[position]
-  Date.of(day.year, day.month, day.day) else panic("the model's days are real")
-}
-
-pub fn dates_at(positions: [Int]) -> List<Date> { positions.map(date_at) }
-
-// These stay far enough from the calendar's ends to leave room for a shift.
-pub type Position = Int where 1100 <= it <= 9400
-pub type Shift = Int where -1000 <= it <= 1000
+pub type Offset = Int where -4200 <= it <= 4200
 pub type Margin = Int where 0 <= it <= 11
 pub type Leeway = Int where 0 <= it <= 800
 
 // An account of a real day that leaves things out. Drawing each part by itself would nearly always
 // make a contradiction.
 pub data Memory {
-  truth: Position,
+  era: Era,
+  days_from_middle: Offset,
   years_before: Margin,
   years_after: Margin,
   hides_digit: [Bool; 8],
@@ -52,42 +43,81 @@ pub data Memory {
   days_after: Leeway?,
 }
 
-pub fn account_of(memory: Memory) -> Account {
-  day = calendar[memory.truth]
+// The position of the real day. One that would be past an end of the calendar is reflected back.
+pub fn truth_of(memory: Memory) -> Int {
+  position = (year_starts[middle_year(memory.era)] + memory.days_from_middle).abs()
+  min(position, 2 * last_position - position)
+}
+
+// Returns the account that a memory gives of the day at `truth`.
+pub fn account_of(memory: Memory, truth: Int) -> Account {
+  day = day_at(truth)
   var digits = ""
   for at, digit in written(day).bytes {
     digits.push_char(if memory.hides_digit[at] { '?' } else { Char(digit) })
   }
 
   Account {
-    earliest_year: max(day.year - memory.years_before, 1889),
-    latest_year: min(day.year + memory.years_after, 1911),
+    earliest_year: max(day.year - memory.years_before, 0),
+    latest_year: min(day.year + memory.years_after, 9999),
     year: digits[..4],
     month: if memory.hides_month { "??" } else { digits[4..6] },
     day: if memory.hides_day { "??" } else { digits[6..] },
     weekday: if memory.knows_weekday { day.weekday } else { none },
     season: memory.knows_season_in.map(hemisphere => season_of(day, hemisphere)),
     hemisphere: memory.knows_season_in else :northern,
-    not_before: memory.days_before.map(days => date_at(memory.truth - days)),
-    not_after: memory.days_after.map(days => date_at(memory.truth + days)),
+    not_before: memory.days_before.map(days => date_at(max(truth - days, 0))),
+    not_after: memory.days_after.map(days => date_at(min(truth + days, last_position))),
   }
 }
 
 // Returns the package's date for a memory, and the model's.
 pub fn both(memory: Memory) -> (PartialDate, List<Int>) {
-  account = account_of(memory)
+  both_of(account_of(memory, truth_of(memory)))
+}
+
+// The same for an account, whose month and day have to be written with two places.
+pub fn both_of(account: Account) -> (PartialDate, List<Int>) {
   digits = "{account.year}{account.month}{account.day}"
   var positions = List<Int>()
-  for position, day in calendar {
-    if day.year < account.earliest_year or day.year > account.latest_year { continue }
-    if account.weekday is some(weekday) and weekday != day.weekday { continue }
-    if account.season is some(season) and season != season_of(day, account.hemisphere) { continue }
-    if account.not_before is some(bound) and "{date_at(position)}" < "{bound}" { continue }
-    if account.not_after is some(bound) and "{date_at(position)}" > "{bound}" { continue }
-    if matches(digits, written(day)) { positions.push(position) }
+  for year in account.earliest_year..=account.latest_year {
+    if not matches(account.year, year.zero_pad(4)) { continue }
+    for day in calendar.days_of(year) {
+      if account.weekday is some(weekday) and weekday != day.weekday { continue }
+      if account.season is some(season) and season != season_of(day, account.hemisphere) {
+        continue
+      }
+
+      if not matches(digits, written(day)) { continue }
+      if account.not_before is some(bound) and written(day) < "{bound}".replace("-", "") {
+        continue
+      }
+
+      if account.not_after is some(bound) and written(day) > "{bound}".replace("-", "") { continue }
+      positions.push(day.position)
+    }
   }
 
   (PartialDate(account), positions)
+}
+
+pub type NearShift = Int where -1000 <= it <= 1000
+
+// A shift of a few years at most, or one that takes the real day to another era.
+pub type Shift = by(NearShift) | to(Era, Offset)
+
+pub fn days_of_shift(shift: Shift, memory: Memory) -> Int {
+  match shift {
+    :by(days) => days
+    :to(era, days_from_middle) =>
+      truth_of(Memory { ..memory, era, days_from_middle }) - truth_of(memory)
+  }
+}
+
+// Shortens a shift that would take one of these days out of the calendar, so that it reaches the
+// end.
+pub fn shift_within_calendar(shift: Int, positions: [Int]) -> Int {
+  shift.clamp(-positions[0], last_position - positions[positions.size - 1])
 }
 
 pub fn matches(pattern: Str, digits: Str) -> Bool {
@@ -98,7 +128,9 @@ pub fn matches(pattern: Str, digits: Str) -> Bool {
   true
 }
 
-fn written(day: Day) -> Text { "{day.year}{day.month.zero_pad(2)}{day.day.zero_pad(2)}" }
+fn written(day: Day) -> Text {
+  "{day.year.zero_pad(4)}{day.month.zero_pad(2)}{day.day.zero_pad(2)}"
+}
 
 fn season_of(day: Day, hemisphere: Hemisphere) -> Season {
   is_north = hemisphere is :northern

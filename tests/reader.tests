@@ -1,6 +1,7 @@
 // Reads a description as a person would, and finds the model's days that fit it. It shares nothing
 // with the code that writes descriptions, and panics at a word that it doesn't know.
-import ./model { Day }
+import ./calendar { Day }
+import ./model
 
 const months: List<Text> =
   "January February March April May June July August September October November December".words()
@@ -10,27 +11,44 @@ const months: List<Text> =
 pub fn days_fitting(description: Str) -> List<Int> {
   plain = description.replace(",", "")
   words = plain.words().list()
-  var fitting = List.filled_by(model.calendar.size, position => position), at = 0
+  var fitting = days_of_years_named(words), at = 0
   while at < words.size { at += read_phrase(words[at..], edit fitting) }
-  fitting
+  fitting.map(day => day.position)
+}
+
+// Each phrase that names a year has both a start and an end, so no other years need to be searched.
+fn days_of_years_named(words: [Str]) -> List<Day> {
+  var years = words.filter(is_year).map(number)
+  for word in words {
+    if word.strip_suffix("s") is some(decade) and is_year(decade) {
+      years.extend([number(decade), number(decade) + 9])
+    }
+  }
+
+  first = years.min() else panic("the words name no year")
+  last = years.max() else first
+  var days = List<Day>()
+  for year in first..=last { days.append(calendar.days_of(year)) }
+  days
 }
 
 // Keeps the days that fit the phrase that `words` begins with, and returns its length in words.
-fn read_phrase(words: [Str], edit fitting: List<Int>) -> Int {
+fn read_phrase(words: [Str], edit fitting: List<Day>) -> Int {
   match words {
     ["a", "day", ..] => 2
     ["a", weekday, ..] => keep(edit fitting, 2, day => day.weekday.name == weekday.lower_ascii())
-    ["on", "the", ..] | ["and", ..] => 1
+    ["on", "the", ..] => 1
     ["on", ..] | ["from", _, _, _, "to", ..] if not is_year(words[1]) and words[1] != "the" => {
       stretches = read_stretches(words)
       keep(edit fitting, words.size, day => stretches.any(((from, to)) => from <= key(day) <= to))
     }
     ["of", "a", "month", ..] => 3
     ["in", "a", "year", "of", "the", "form", form, ..] =>
-      keep(edit fitting, 7, day => model.matches(form, "{day.year}"))
+      keep(edit fitting, 7, day => model.matches(form, day.year.zero_pad(4)))
     ["in", "the", "years", from, "to", to, ..] =>
       keep(edit fitting, 6, day => number(from) <= day.year <= number(to))
-    ["in", "the", decade, ..] => keep(edit fitting, 3, day => "{day.year / 10}0s" == decade)
+    ["in", "the", decade, ..] =>
+      keep(edit fitting, 3, day => "{(day.year / 10).zero_pad(3)}0s" == decade)
     ["in", year, ..] if is_year(year) => keep(edit fitting, 2, day => day.year == number(year))
     [year, ..] if is_year(year) => keep(edit fitting, 1, day => day.year == number(year))
     ["in" | "of", ..] => {
@@ -50,8 +68,10 @@ fn read_phrase(words: [Str], edit fitting: List<Int>) -> Int {
     ["from", _, _, "to", _, _, "or", "from", ..] =>
       keep(edit fitting, 13, day => is_within(words, day) or is_within(words[7..], day))
     ["from", _, _, "to", ..] => keep(edit fitting, 6, day => is_within(words, day))
-    ["no", "earlier", "than", ..] => keep(edit fitting, 6, day => key(day) >= date_of(words[3..]))
-    ["no", "later", "than", ..] => keep(edit fitting, 6, day => key(day) <= date_of(words[3..]))
+    ["no", "earlier", "than", _, _, _, "and", "no", "later", "than", ..] => {
+      (first, last) = (date_of(words[3..]), date_of(words[10..]))
+      keep(edit fitting, 13, day => first <= key(day) <= last)
+    }
     else => {
       named = words.filter(word => word != "or")
       dates = named.chunks(3).map(date => date_of(date))
@@ -60,8 +80,8 @@ fn read_phrase(words: [Str], edit fitting: List<Int>) -> Int {
   }
 }
 
-fn keep(edit fitting: List<Int>, phrase_size: Int, fits: fn(Day) -> Bool) -> Int {
-  fitting.retain(position => fits(model.calendar[position]))
+fn keep(edit fitting: List<Day>, phrase_size: Int, fits: fn(Day) -> Bool) -> Int {
+  fitting.retain(day => fits(day))
   phrase_size
 }
 
@@ -106,7 +126,11 @@ fn is_within(words: [Str], day: Day) -> Bool {
 
 // Dates are compared as numbers, such as 19230313.
 fn key(day: Day) -> Int { day.year * 10_000 + day.month * 100 + day.day }
-fn date_of(words: [Str]) -> Int { number(words[2]) * 10_000 + month_day_of(words) }
+
+fn date_of(words: [Str]) -> Int {
+  if not is_year(words[2]) { panic("that isn't a year") }
+  number(words[2]) * 10_000 + month_day_of(words)
+}
 
 fn month_day_of(words: [Str]) -> Int {
   (month_of(words[1]) else panic("that isn't a month")) * 100 + number(words[0])

@@ -1,4 +1,5 @@
 import partial_dates { Account, OutsideCalendar, PartialDate }
+import ./calendar
 import ./helpers { listed, on }
 import ./model { Memory, Shift }
 
@@ -28,7 +29,11 @@ test "a shift is refused if one possible day would leave the calendar" {
 
 test "shifting agrees with the model, and can be undone" (memory: Memory, shift: Shift) {
   (date, days) = model.both(memory)
-  moved = date.plus_days(shift)
-  expect moved.possible_days() == model.dates_at(days.map(day => day + shift))
-  expect moved.plus_days(-shift) == date
+  wanted = model.days_of_shift(shift, memory)
+  allowed = model.shift_within_calendar(wanted, days)
+  if wanted != allowed { expect date.plus_days(wanted) fails OutsideCalendar {} }
+
+  moved = date.plus_days(allowed)
+  expect moved.possible_days() == calendar.dates_at(days.map(day => day + allowed))
+  expect moved.plus_days(-allowed) == date
 }

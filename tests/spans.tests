@@ -41,9 +41,13 @@ test "the time between two dates is put in words" {
   expect "{tenth.days_apart(other)}" == apart
 }
 
-test "times and certainty agree with trying every pair of days" (a: Memory, b: Memory) {
+test "times and certainty agree with trying every pair of days" (
+  a: Memory,
+  b: Memory,
+  is_one_era: Bool,
+) {
   (first, first_days) = model.both(a)
-  (second, second_days) = model.both(b)
+  (second, second_days) = model.both(if is_one_era { Memory { ..b, era: a.era } } else { b })
   var least = Int.max_value(), greatest = Int.min_value(), closest = Int.max_value(), furthest = 0
   for ours in first_days {
     for theirs in second_days {
