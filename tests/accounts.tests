@@ -94,6 +94,8 @@ test "a month or a day needs two places, or one known digit" {
 test "bad digits say what was expected" {
   expect "{BadDigits { part: :year, text: "23" }}"
     == `the year "23" should be four digits, as in "192?", with a ? for each one that's missing`
+  expect "{BadDigits { part: :day, text: "?" }}"
+    == `the day "?" should be two digits, as in "1?", with a ? for each one that's missing`
 }
 
 test "dates are equal when they have the same possible days" {

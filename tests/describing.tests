@@ -1,6 +1,6 @@
 import partial_dates { Account, PartialDate }
 import ./helpers { between, on }
-import ./model { Memory, Shift }
+import ./model { Memory, Shift, WideMemory }
 import ./reader
 
 fn words(said: Account, shift: Int = 0) -> Text { PartialDate(said).plus_days(shift).describe() }
@@ -21,6 +21,33 @@ test "years" {
   expect words(Account { earliest_year: 1921, latest_year: 1930 })
     == "a day in the years 1921 to 1930"
   expect words(Account { year: "19?5" }) == "a day in a year of the form 19?5 from 1905 to 1995"
+}
+
+test "years at the calendar's ends, and before 1000" {
+  expect words(Account { year: "0000" }) == "a day in 0000"
+  expect words(Account { year: "000?" }) == "a day in the years 0000 to 0009"
+  expect words(Account { year: "002?", month: "03" }) == "a day in March in the 0020s"
+  expect words(Account { year: "0?23", month: "03" })
+    == "a day in March in a year of the form 0?23 from 0023 to 0923"
+  expect words(Account { year: "999?" }) == "a day in the 9990s"
+  expect words(Account { not_before: on("9999-12-29") })
+    == "29 December 9999, 30 December 9999 or 31 December 9999"
+  expect words(Account { not_after: on("0000-01-04") })
+    == "a day from 1 January 0000 to 4 January 0000"
+}
+
+test "2000 has a 29 February, and 1900 doesn't" {
+  leap_day = Account {
+    earliest_year: 1700,
+    latest_year: 2300,
+    year: "??00",
+    month: "02",
+    day: "29",
+  }
+
+  expect words(leap_day) == "29 February 2000"
+  expect words(Account { year: "2000", month: "03", day: "01" }, -1) == "29 February 2000"
+  expect words(Account { year: "1900", month: "03", day: "01" }, -1) == "28 February 1900"
 }
 
 test "months and seasons" {
@@ -110,6 +137,69 @@ test "the description of an account allows exactly its days" (memory: Memory) {
   expect reader.days_fitting(date.describe()) == days
 }
 
+// Both accounts are of one day, so they never contradict each other.
+fn expect_exact_together(a: Account, b: Account) {
+  (first, first_days) = model.both_of(a)
+  (second, second_days) = model.both_of(b)
+  allowed = Set.of(second_days)
+  expect reader.days_fitting(first.combine(second).describe())
+    == first_days.filter(day => allowed.has(day))
+}
+
+test "the description of two combined accounts allows exactly their days" (a: Memory, b: Memory) {
+  truth = model.truth_of(a)
+  expect_exact_together(model.account_of(a, truth), model.account_of(b, truth))
+}
+
+test "two combined accounts that span centuries are described exactly" (
+  a: WideMemory,
+  b: WideMemory,
+) {
+  truth = model.truth_of(a.memory)
+  expect_exact_together(model.wide_account_of(a, truth), model.wide_account_of(b, truth))
+}
+
+// Two generated accounts seldom leave more than a few days between them, and these all do.
+test "any two of these vague accounts are described exactly, once combined" {
+  in_range = Account { earliest_year: 1988, latest_year: 2012 }
+  accounts = [
+    Account { ..in_range, year: "???2" },
+    Account { ..in_range, year: "?9??", month: "?2" },
+    Account { ..in_range, month: "1?", day: "?1" },
+    Account { ..in_range, day: "2?" },
+    Account { ..in_range, weekday: :monday },
+    Account { ..in_range, season: :winter },
+    Account { ..in_range, season: :summer, hemisphere: :southern, not_before: on("1992-02-29") },
+    Account { ..in_range, not_before: on("1991-12-15"), not_after: on("2002-02-10") },
+  ]
+
+  expect_exact_together(accounts[each(0..8)], accounts[each(0..8)])
+}
+
+test "an account that spans centuries is described exactly, and honestly once it's shifted" (
+  wide: WideMemory,
+  drawn: Shift,
+) {
+  (date, days) = model.both_of(model.wide_account_of(wide, model.truth_of(wide.memory)))
+  expect reader.days_fitting(date.describe()) == days
+
+  shift = model.shift_within_calendar(model.days_of_shift(drawn, wide.memory), days)
+  expect_honest(date.plus_days(shift), days.map(day => day + shift))
+}
+
+test "missing digits may span the whole calendar" {
+  set_time_limit(120s)
+  (date, days) = model.both_of(
+    each(
+      Account { year: "??00", month: "02", day: "29" },
+      Account { year: "?923", season: :winter },
+    )
+  )
+
+  expect reader.days_fitting(date.describe()) == days
+  expect_honest(date.plus_days(1), days.map(day => day + 1))
+}
+
 test "the description of a shifted date is honest" (memory: Memory, drawn: Shift) {
   (date, days) = model.both(memory)
   shift = model.shift_within_calendar(model.days_of_shift(drawn, memory), days)
@@ -140,6 +230,10 @@ test "the descriptions of wide dates are honest, whatever the shift" {
       Account { earliest_year: 1895, latest_year: 1905, day: "?1" },
       Account { earliest_year: 1899, latest_year: 1904, month: "?2", day: "2?" },
       Account { year: "1896", day: "1?" },
+      Account { year: "000?", month: "01" },
+      Account { earliest_year: 995, latest_year: 1004, season: :winter, day: "3?" },
+      Account { earliest_year: 1996, latest_year: 2004, month: "02", day: "2?" },
+      Account { earliest_year: 9990, latest_year: 9997, month: "12", weekday: :friday },
       Account { year: "1899", month: "?2", not_after: on("1899-12-01") },
     )
   )

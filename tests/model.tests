@@ -71,6 +71,24 @@ pub fn account_of(memory: Memory, truth: Int) -> Account {
   }
 }
 
+pub type WideMargin = Int where 100 <= it <= 250
+
+// A memory whose outer range spans centuries. It has lost its bounds, and its century's last digit.
+pub data WideMemory { memory: Memory, years_before: WideMargin, years_after: WideMargin }
+
+pub fn wide_account_of(wide: WideMemory, truth: Int) -> Account {
+  account = account_of(wide.memory, truth)
+  year = day_at(truth).year
+  Account {
+    ..account,
+    earliest_year: max(year - wide.years_before, 0),
+    latest_year: min(year + wide.years_after, 9999),
+    year: "{account.year[..1]}?{account.year[2..]}",
+    not_before: none,
+    not_after: none,
+  }
+}
+
 // Returns the package's date for a memory, and the model's.
 pub fn both(memory: Memory) -> (PartialDate, List<Int>) {
   both_of(account_of(memory, truth_of(memory)))

@@ -27,6 +27,10 @@ test "a shift is refused if one possible day would leave the calendar" {
     .plus_days(days) fails OutsideCalendar {}
 }
 
+test "a refused shift says why" {
+  expect "{OutsideCalendar {}}" == "a possible day would fall outside the years 0 to 9999"
+}
+
 test "shifting agrees with the model, and can be undone" (memory: Memory, shift: Shift) {
   (date, days) = model.both(memory)
   wanted = model.days_of_shift(shift, memory)
