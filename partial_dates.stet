@@ -9,7 +9,7 @@ import time { Date, days_between }
 import ./core/account
 import ./core/day_set { DaySet }
 import ./core/spans
-import ./words/english
+import ./words/english { Description }
 
 pub type Days = spans.Days
 
@@ -109,7 +109,7 @@ pub fn PartialDate.possible_days(self) -> List<Date> {
 
 // Describes the date in English, as in "a Tuesday in March in the 1920s". Every possible day fits
 // the words. If other days fit them too, the description ends by saying how many are possible.
-pub fn PartialDate.describe(self) -> Text { english.describe(@days) }
+pub fn PartialDate.describe(self) -> Text { Description.of(@days).words() }
 
 pub PartialDate is Shown {
   fn text(self) -> Text { @describe() }

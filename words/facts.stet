@@ -5,10 +5,11 @@ import ../core/day_set { DaySet }
 import ../core/digits
 
 pub type MonthDay = (Month, Day)
+pub type WeekdayNumber = Int where 1 <= it <= 7
 
 // Each range includes both its ends, and each list is in order.
 pub type Fact =
-  | weekday(Int)
+  | weekday(WeekdayNumber)
   | months(List<Month>)
   | days_of_month(List<Day>)
   | part_of_year(MonthDay, MonthDay)  // This may run across New Year.

@@ -1,0 +1,101 @@
+// The phrases that a description is made of, what each one means, and how it's spelled. They name
+// months and never seasons, which readers take in different ways.
+
+import time { Date, Day, Month, Year, month_names }
+import ../core/account { Weekday }
+import ./facts { MonthDay }
+
+// Each pair is a range that includes both its ends, and each list is of alternatives.
+pub type Phrase =
+  | dates(List<Date>)  // 13 April 1923 or 13 July 1923
+  | a_day
+  | weekday(Weekday)  // a Tuesday
+  | on
+  | days(List<(Day, Day)>)  // the 1st to 6th, 15th or 31st
+  | day_range(Day, Day)     // from the 10th to the 19th
+  | of_a_month
+  | of_months(List<(Month, Month)>)  // of March
+  | in_months(List<(Month, Month)>)  // in January to September
+  | comma
+  | parts_of_year(List<(MonthDay, MonthDay)>)  // from 11 March to 10 April
+  | year(Year)  // 1923
+  | in_year(Year)  // in 1923
+  | in_decade(Year)  // in the 1920s
+  | in_years(Year, Year)  // in the years 1900 to 1909
+  | year_form(Text)  // in a year of the form 19?5
+  | year_range(Year, Year)  // from 1905 to 1995
+  | bounds(Date, Date)  // no earlier than 15 March 1924 and no later than 31 March 1929
+  | stretches(List<(Date, Date)>)  // from 6 February 1923 to 5 March 1923 or on 6 December 1923
+
+pub fn spell(phrases: [Phrase]) -> Text { phrases.map(words_of).join("") }
+
+// A phrase that can't begin a description has a space before it.
+fn words_of(phrase: Phrase) -> Text {
+  match phrase {
+    :dates(dates) => alternatives(dates.map(date_words))
+    :a_day => "a day"
+    :weekday(weekday) => "a {weekday.title}"
+    :on => " on "
+    :days(days) => "the {ranges_words(days, ordinal)}"
+    :day_range(first, last) => " from the {ordinal(first)} to the {ordinal(last)}"
+    :of_a_month => " of a month"
+    :of_months(months) => " of {ranges_words(months, month_name)}"
+    :in_months(months) => " in {ranges_words(months, month_name)}"
+    :comma => ","
+    :parts_of_year(parts) => " {alternatives(parts.map(part_of_year_words))}"
+    :year(year) => " {year_words(year)}"
+    :in_year(year) => " in {year_words(year)}"
+    :in_decade(first) => " in the {year_words(first)}s"
+    :in_years(first, last) => " in the years {year_words(first)} to {year_words(last)}"
+    :year_form(pattern) => " in a year of the form {pattern}"
+    :year_range(first, last) => " from {year_words(first)} to {year_words(last)}"
+    :bounds(first, last) =>
+      " no earlier than {date_words(first)} and no later than {date_words(last)}"
+    :stretches(stretches) => " {alternatives(stretches.map(stretch_words))}"
+  }
+}
+
+fn stretch_words(stretch: (Date, Date)) -> Text {
+  (first, last) = stretch
+  if first == last { return "on {date_words(first)}" }
+  "from {date_words(first)} to {date_words(last)}"
+}
+
+fn part_of_year_words(part: (MonthDay, MonthDay)) -> Text {
+  (from, to) = part
+  "from {from.1} {month_name(from.0)} to {to.1} {month_name(to.0)}"
+}
+
+fn ranges_words<T: Equal + Copy>(ranges: [(T, T)], name: fn(T) -> Text) -> Text {
+  alternatives(ranges.map(((first, last)) => if first == last {
+    name(first)
+  } else {
+    "{name(first)} to {name(last)}"
+  }))
+}
+
+// Joins items as in "a, b or c".
+fn alternatives(items: [Text]) -> Text {
+  if items.size <= 1 { return items.join("") }
+  "{items[..items.size - 1].join(", ")} or {items[items.size - 1]}"
+}
+
+fn date_words(date: Date) -> Text {
+  "{date.day} {month_name(date.month)} {year_words(date.year)}"
+}
+
+// Without its zeros, the year 23 would look like short for 1923.
+fn year_words(year: Year) -> Text { year.zero_pad(4) }
+
+fn month_name(month: Month) -> Text { month_names[month - 1] }
+
+fn ordinal(day: Day) -> Text {
+  suffix = match day {
+    1 | 21 | 31 => "st"
+    2 | 22 => "nd"
+    3 | 23 => "rd"
+    else => "th"
+  }
+
+  "{day}{suffix}"
+}
