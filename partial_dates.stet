@@ -10,6 +10,7 @@ import ./core/account
 import ./core/day_set { DaySet }
 import ./core/spans
 import ./words/english { Description }
+import ./words/phrases { all_allow }
 
 pub type Days = spans.Days
 
@@ -47,12 +48,7 @@ pub proof fn equal_dates_have_the_same_days(a: PartialDate, b: PartialDate) {
   claim (a == b) == every day: Date { a.could_be(day) == b.could_be(day) }
 
   if every day: Date { a.could_be(day) == b.could_be(day) } {
-    prove every day: time.DayNumber { a.days.includes(day) == b.days.includes(day) } by {
-      time.date_round_trip_from_day(day)
-      prove a.could_be(Date.from_day_number(day)) == b.could_be(Date.from_day_number(day))
-    }
-
-    day_set.same_days_same_runs(a.days, b.days)
+    day_set.same_dates_same_runs(a.days, b.days)
   }
 }
 
@@ -109,7 +105,26 @@ pub fn PartialDate.possible_days(self) -> List<Date> {
 
 // Describes the date in English, as in "a Tuesday in March in the 1920s". Every possible day fits
 // the words. If other days fit them too, the description ends by saying how many are possible.
-pub fn PartialDate.describe(self) -> Text { Description.of(@days).words() }
+pub fn PartialDate.describe(self) -> Text {
+  // This keeps the words tied to the phrases that the claims below are about.
+  claim result == @description().words()
+
+  @description().words()
+}
+
+fn PartialDate.description(self) -> Description {
+  claim every day: Date {
+    if @could_be(day) { all_allow(result.phrases, day) }
+  }
+
+  claim (result.remark is not none)
+    == any day: Date { all_allow(result.phrases, day) and not @could_be(day) }
+  claim if result.remark is some(remark) {
+    remark.possible == @day_count() and remark.allowed == result.days_allowed()
+  }
+
+  Description.of(@days)
+}
 
 pub PartialDate is Shown {
   fn text(self) -> Text { @describe() }

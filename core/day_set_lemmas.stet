@@ -26,9 +26,17 @@ proof fn runs_add_up(set: DaySet, size: Int, end: Int) {
 }
 
 // There's only one way to write each set.
-pub proof fn same_days_same_runs(a: DaySet, b: DaySet) {
-  require every day: DayNumber { a.includes(day) == b.includes(day) }
+pub proof fn same_dates_same_runs(a: DaySet, b: DaySet) {
+  require every date: Date {
+    a.includes(date.day_number()) == b.includes(date.day_number())
+  }
+
   claim a == b
+
+  prove every day: DayNumber { a.includes(day) == b.includes(day) } by {
+    time.date_round_trip_from_day(day)
+    prove Date.from_day_number(day).day_number() == day
+  }
 
   first_runs_agree(a, b, min(a.runs.size, b.runs.size))
   size = min(a.runs.size, b.runs.size)

@@ -1,11 +1,12 @@
 // Puts a set of days into English, by choosing the phrases that say it.
 
-import time { Date, Day, Month, Year }
+import time { Date, Day, DayNumber, Month, Year }
 import ../core/account { Weekday }
-import ../core/day_set { DaySet }
+import ../core/day_set { DaySet, count_days }
+import ../core/digits { could_spell }
 import ./facts { Fact, MonthDay }
 import ./outline { Outline }
-import ./phrases { Phrase, spell }
+import ./phrases { Phrase, all_allow, spell }
 
 // Up to this many things are named one by one.
 const longest_list = 3
@@ -14,14 +15,39 @@ const longest_list = 3
 pub data Description { phrases: List<Phrase>, remark: Remark? = none }
 pub data Remark { possible: Int, allowed: Int }
 
+pub spec fn Description.days_allowed(self) -> Int {
+  count_days(
+    day => DayNumber.of(day) is some(number) and all_allow(@phrases, Date.from_day_number(number))
+  )
+}
+
 pub fn Description.of(days: DaySet) -> Description {
   proved require not days.is_empty()
+  claim every date: Date {
+    if days.includes(date.day_number()) { all_allow(result.phrases, date) }
+  }
+
+  claim (result.remark is none) == every date: Date {
+    if all_allow(result.phrases, date) { days.includes(date.day_number()) }
+  }
+
+  claim if result.remark is some(remark) {
+    remark.possible == days.count() and remark.allowed == result.days_allowed()
+  }
 
   count = days.count()
   if count <= longest_list { return Description { phrases: [:dates(days.dates())] } }
 
   outline = Outline.of(days)
   is_exact = outline.fitting == days
+  prove if every date: Date {
+    outline.fitting.includes(date.day_number()) == days.includes(date.day_number())
+  } {
+    is_exact
+  } by {
+    day_set.same_dates_same_runs(outline.fitting, days)
+  }
+
   pattern = phrases_of(outline)
   if days.runs.size <= longest_list {
     listed = stretches_of(days)
@@ -44,12 +70,21 @@ pub fn Description.words(self) -> Text {
 }
 
 fn stretches_of(days: DaySet) -> List<Phrase> {
+  claim every date: Date { all_allow(result, date) == days.includes(date.day_number()) }
+
   stretches =
     days.runs.map(run => (Date.from_day_number(run.first), Date.from_day_number(run.last)))
   [:a_day, :stretches(stretches)]
 }
 
 fn phrases_of(outline: Outline) -> List<Phrase> {
+  proved require facts.are_of_different_kinds(outline.facts)
+  proved require every fact in outline.facts {
+    fact.is_within_years(outline.first_year, outline.last_year)
+  }
+
+  claim every date: Date { all_allow(result, date) == outline.allows(date) }
+
   clauses = clauses_of(outline.facts)
   days_and_months(clauses)
     + part_of_year(clauses)
@@ -66,9 +101,53 @@ type Clauses {
   between: (Date, Date)? = none,
 }
 
+spec fn Clauses.allows(self, date: Date) -> Bool {
+  @allows_day_and_month(date) and @allows_part_of_year(date) and @allows_year(date)
+}
+
+spec fn Clauses.allows_day_and_month(self, date: Date) -> Bool {
+  (if @weekday is some(weekday) { date.weekday() == Int(weekday) + 1 })
+    and (if @months is some(months) { months.has(date.month) })
+    and (if @days_of_month is some(days) { days.has(date.day) })
+}
+
+spec fn Clauses.allows_part_of_year(self, date: Date) -> Bool {
+  if @part_of_year is some((from, to)) { Fact.part_of_year(from, to).holds(date) }
+}
+
+spec fn Clauses.allows_year(self, date: Date) -> Bool {
+  (if @year_digits is some(pattern) { could_spell(pattern.bytes, date.year) })
+    and (if @between is some((first, last)) { first <= date <= last })
+}
+
+spec fn Clauses.has_kind_of(self, fact: Fact) -> Bool {
+  match fact {
+    :weekday(_) => @weekday is not none
+    :months(_) => @months is not none
+    :days_of_month(_) => @days_of_month is not none
+    :part_of_year(_, _) => @part_of_year is not none
+    :year_digits(_) => @year_digits is not none
+    :between(_, _) => @between is not none
+  }
+}
+
 fn clauses_of(said: [Fact]) -> Clauses {
+  proved require facts.are_of_different_kinds(said)
+  claim every date: Date {
+    result.allows(date) == every fact in said { fact.holds(date) }
+  }
+
+  claim if result.between is some((first, last)) { said.has(:between(first, last)) }
+
   var clauses = Clauses {}
-  for fact in said {
+  for at, fact in said {
+    invariant every later in at..said.size { not clauses.has_kind_of(said[later]) }
+    invariant every date: Date {
+      clauses.allows(date) == every done in 0..at { said[done].holds(date) }
+    }
+
+    invariant if clauses.between is some((first, last)) { said.has(:between(first, last)) }
+
     match fact {
       :weekday(number) => clauses.weekday = Weekday.all[number - 1]
       :months(months) => clauses.months = months
@@ -84,6 +163,10 @@ fn clauses_of(said: [Fact]) -> Clauses {
 
 // Begins a description, as in "a Tuesday in March" or "the 13th of a month".
 fn days_and_months(clauses: Clauses) -> List<Phrase> {
+  claim every date: Date {
+    all_allow(result, date) == clauses.allows_day_and_month(date)
+  }
+
   subject: Phrase = if clauses.weekday is some(weekday) { :weekday(weekday) } else { :a_day }
   months = clauses.months.map(numbers => ranges_of(numbers, longest_list, month => month))
   days = clauses.days_of_month else {
@@ -102,6 +185,8 @@ fn days_and_months(clauses: Clauses) -> List<Phrase> {
 // A part that runs across New Year is given as two, since "from December to January in 1921" would
 // be read as one winter, and so rule out days of the other.
 fn part_of_year(clauses: Clauses) -> List<Phrase> {
+  claim every date: Date { all_allow(result, date) == clauses.allows_part_of_year(date) }
+
   (from, to) = clauses.part_of_year else return []
   parts =
     Phrase.parts_of_year(if from <= to { [(from, to)] } else { [((1, 1), to), (from, (12, 31))] })
@@ -110,6 +195,15 @@ fn part_of_year(clauses: Clauses) -> List<Phrase> {
 
 // Ends a description, as in "in the 1920s".
 fn years(clauses: Clauses, first_year: Year, last_year: Year) -> List<Phrase> {
+  // Bounds take the place of the range of years.
+  proved require if clauses.between is some((first, last)) {
+    first_year <= first.year and last.year <= last_year
+  }
+
+  claim every date: Date {
+    all_allow(result, date) == (first_year <= date.year <= last_year and clauses.allows_year(date))
+  }
+
   form: List<Phrase> = if clauses.year_digits is some(pattern) { [:year_form(pattern)] } else { [] }
   if clauses.between is some((first, last)) {
     // After another range or a month, "from" would seem to belong to that.
@@ -134,8 +228,23 @@ fn years(clauses: Clauses, first_year: Year, last_year: Year) -> List<Phrase> {
 // Makes one range of each run of more than `most_listed` consecutive numbers, and one of each other
 // number, as in "1st to 6th, 15th or 31st".
 fn ranges_of<T: Copy>(items: [T], most_listed: Int, number_of: pure fn(T) -> Int) -> List<(T, T)> {
+  claim every number: Int {
+    (any range in result { number_of(range.0) <= number <= number_of(range.1) })
+      == any item in items { number_of(item) == number }
+  }
+
   var ranges = List<(T, T)>(), start = 0
   for at, item in items {
+    invariant 0 <= start <= at and (start == at or at < items.size)
+    invariant every i in start..min(at + 1, items.size) {
+      number_of(items[i]) == number_of(items[start]) + i - start
+    }
+
+    invariant every number: Int {
+      (any range in ranges { number_of(range.0) <= number <= number_of(range.1) })
+        == any i in 0..start { number_of(items[i]) == number }
+    }
+
     if at + 1 < items.size and number_of(items[at + 1]) == number_of(item) + 1 { continue }
     if at + 1 - start > most_listed {
       ranges.push((items[start], item))

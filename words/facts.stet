@@ -30,10 +30,53 @@ pub fn Fact.holds(self, date: Date) -> Bool {
   }
 }
 
+pub spec fn Fact.kind(self) -> Int {
+  match self {
+    :weekday(_) => 0
+    :months(_) => 1
+    :days_of_month(_) => 2
+    :part_of_year(_, _) => 3
+    :year_digits(_) => 4
+    :between(_, _) => 5
+  }
+}
+
+pub spec fn are_of_different_kinds(said: [Fact]) -> Bool {
+  every j in 0..said.size {
+    every i in 0..j { said[i].kind() != said[j].kind() }
+  }
+}
+
+// Whether each fact implies any later one of its kind.
+pub spec fn are_narrowest_first(said: [Fact]) -> Bool {
+  every j in 0..said.size {
+    every i in 0..j {
+      if said[i].kind() == said[j].kind() { said[i].implies(said[j]) }
+    }
+  }
+}
+
+pub spec fn Fact.implies(self, other: Fact) -> Bool {
+  every date: Date {
+    if @holds(date) { other.holds(date) }
+  }
+}
+
+pub spec fn Fact.is_within_years(self, first_year: Int, last_year: Int) -> Bool {
+  if self is :between(first, last) { first_year <= first.year and last.year <= last_year }
+}
+
 // Proposes facts that fit these days closely, beginning with those that are the clumsiest to say.
 // They needn't be true, since `outline` checks each one.
 pub fn candidates(days: DaySet) -> List<Fact> {
   proved require not days.is_empty()
+  claim are_narrowest_first(result)
+  claim every fact in result {
+    fact.is_within_years(
+      Date.from_day_number(days.first()).year,
+      Date.from_day_number(days.last()).year,
+    )
+  }
 
   first = Date.from_day_number(days.first())
   last = Date.from_day_number(days.last())
@@ -44,8 +87,9 @@ pub fn candidates(days: DaySet) -> List<Fact> {
 
   // A weekday leaves holes among the days of the month, which the unbroken range reads better
   // without.
-  var day_range = List<Day>()
-  for day in lowest..=highest { day_range.push(day) }
+  day_range = days_from(lowest, highest)
+  prove every day in days_of_month { lowest <= day <= highest }
+  prove Fact.days_of_month(days_of_month).implies(:days_of_month(day_range))
 
   [
     :days_of_month(days_of_month),
@@ -56,6 +100,14 @@ pub fn candidates(days: DaySet) -> List<Fact> {
     :months(Set.of(seen.month_days.map(month_day => month_day.0)).keys()),
     :weekday(first.weekday()),
   ]
+}
+
+fn days_from(first: Day, last: Day) -> List<Day> {
+  claim every day: Day { result.has(day) == (first <= day <= last) }
+
+  var days = List<Day>()
+  for day in first..last + 1 { days.push(day) }
+  days
 }
 
 // The years and the days of the year that occur in a set, in order.
@@ -98,6 +150,8 @@ fn digits_of(year: Year) -> [Int; 4] { [year / 1000, year / 100 % 10, year / 10 
 
 // The year is a circle, so the shortest part that has all these days leaves out their widest gap.
 fn shortest_part_of_year(month_days: [MonthDay]) -> Fact {
+  claim result is :part_of_year(_, _)
+
   var from = month_days.first() else panic("there's a possible day")
   var to = month_days.last() else panic("there's a possible day")
   var widest_gap = place_in_year(from) + 366 - place_in_year(to)

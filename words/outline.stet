@@ -23,6 +23,9 @@ pub fn Outline.of(days: DaySet) -> Outline {
     result.fitting.includes(date.day_number()) == result.allows(date)
   }
 
+  claim facts.are_of_different_kinds(result.facts)
+  claim every fact in result.facts { fact.is_within_years(result.first_year, result.last_year) }
+
   first = Date.from_day_number(days.first())
   last = Date.from_day_number(days.last())
 
@@ -38,10 +41,22 @@ pub fn Outline.of(days: DaySet) -> Outline {
         == (first.year <= date.year <= last.year and every fact in said { fact.holds(date) })
     }
 
+    invariant facts.are_narrowest_first(said)
+    invariant facts.are_of_different_kinds(said[..at])
     decreases said.size - at
 
     others = said[..at] + said[at + 1..]
     wider = days_fitting(first.year, last.year, others)
+
+    // A second fact of one kind adds nothing to the first, so it's always left out.
+    prove if any i in 0..at { said[i].kind() == said[at].kind() } { wider == fitting } by {
+      prove every date: Date {
+        wider.includes(date.day_number()) == fitting.includes(date.day_number())
+      }
+
+      day_set.same_dates_same_runs(wider, fitting)
+    }
+
     if is_close_enough(wider.count(), fitting.count(), days.count()) {
       said = others
       fitting = wider

@@ -3,6 +3,7 @@
 
 import time { Date, Day, Month, Year, month_names }
 import ../core/account { Weekday }
+import ../core/digits { could_spell }
 import ./facts { MonthDay }
 
 // Each pair is a range that includes both its ends, and each list is of alternatives.
@@ -26,6 +27,34 @@ pub type Phrase =
   | year_range(Year, Year)  // from 1905 to 1995
   | bounds(Date, Date)  // no earlier than 15 March 1924 and no later than 31 March 1929
   | stretches(List<(Date, Date)>)  // from 6 February 1923 to 5 March 1923 or on 6 December 1923
+
+// What it means for phrases to allow a day. The claims are written in terms of this.
+pub spec fn all_allow(phrases: [Phrase], date: Date) -> Bool {
+  every phrase in phrases { phrase.allows(date) }
+}
+
+pub spec fn Phrase.allows(self, date: Date) -> Bool {
+  match self {
+    :a_day | :on | :of_a_month | :comma => true
+    :dates(dates) => dates.has(date)
+    :weekday(weekday) => date.weekday() == Int(weekday) + 1
+    :days(ranges) => any range in ranges { range.0 <= date.day <= range.1 }
+    :day_range(first, last) => first <= date.day <= last
+    :of_months(ranges) | :in_months(ranges) => any range in ranges {
+      range.0 <= date.month <= range.1
+    }
+    :parts_of_year(parts) => {
+      day = (date.month, date.day)
+      any part in parts { part.0 <= day <= part.1 }
+    }
+    :year(year) | :in_year(year) => date.year == year
+    :in_decade(first) => date.year / 10 * 10 == first
+    :in_years(first, last) | :year_range(first, last) => first <= date.year <= last
+    :year_form(pattern) => could_spell(pattern.bytes, date.year)
+    :bounds(first, last) => first <= date <= last
+    :stretches(stretches) => any stretch in stretches { stretch.0 <= date <= stretch.1 }
+  }
+}
 
 pub fn spell(phrases: [Phrase]) -> Text { phrases.map(words_of).join("") }
 
