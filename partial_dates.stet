@@ -8,6 +8,7 @@ must only panic explicitly
 import time { Date, days_between }
 import ./core/account
 import ./core/day_set { DaySet }
+import ./core/plain { is_plain }
 import ./core/spans
 import ./words/english { Description }
 import ./words/phrases { all_allow }
@@ -63,7 +64,10 @@ pub fn PartialDate.new(said: Account) -> PartialDate fails BadDigits | Contradic
     every day: Date { result.could_be(day) == said.allows(day) }
   }
 
+  claim if succeeds { is_plain(result.days) }
+
   days = account.allowed_days(said)
+  proof plain.account_is_plain(said, days)
   if days.is_empty() { fail Contradiction {} }
   PartialDate { days }
 }
@@ -123,6 +127,9 @@ fn PartialDate.description(self) -> Description {
     remark.possible == @day_count() and remark.allowed == result.days_allowed()
   }
 
+  // A new date is plain, and so is any that's combined from plain ones.
+  claim if is_plain(@days) { result.remark is none }
+
   Description.of(@days)
 }
 
@@ -139,7 +146,10 @@ pub fn PartialDate.combine(self, other: PartialDate) -> PartialDate fails Contra
     }
   }
 
+  claim if succeeds and is_plain(@days) and is_plain(other.days) { is_plain(result.days) }
+
   days = @days.intersection(other.days)
+  proof plain.intersection_is_plain(@days, other.days, days)
   if days.is_empty() { fail Contradiction {} }
   combined = PartialDate { days }
   prove @could_be(combined.earliest()) and other.could_be(combined.earliest())

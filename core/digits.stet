@@ -41,3 +41,26 @@ pub fn extremes(digits: Digits) -> (Int, Int) {
 
   (least, greatest)
 }
+
+// The digit in one of a year's four places, which are counted from the left.
+pub spec fn digit_at(year: Int, place: Int) -> Int {
+  match place {
+    0 => year / 1000
+    1 => year / 100 % 10
+    2 => year / 10 % 10
+    else => year % 10
+  }
+}
+
+pub spec fn agrees_by_place(digits: [u8], year: Int) -> Bool {
+  digits.size == 4 and every place in 0..4 {
+    digits[place] == '?' or digits[place] == '0' + digit_at(year, place)
+  }
+}
+
+pub proof fn year_by_place(digits: [u8], year: Int) {
+  require digits.size == 4 and 0 <= year <= 9999
+  claim could_spell(digits, year) == agrees_by_place(digits, year) by {
+    unfold could_spell(digits, year) 5
+  }
+}

@@ -4,6 +4,7 @@ import time { Date, Day, DayNumber, Month, Year }
 import ../core/account { Weekday }
 import ../core/day_set { DaySet, count_days }
 import ../core/digits { could_spell }
+import ../core/plain { is_plain }
 import ./facts { Fact, MonthDay }
 import ./outline { Outline }
 import ./phrases { Phrase, all_allow, spell }
@@ -34,6 +35,8 @@ pub fn Description.of(days: DaySet) -> Description {
   claim if result.remark is some(remark) {
     remark.possible == days.count() and remark.allowed == result.days_allowed()
   }
+
+  claim if is_plain(days) { result.remark is none }
 
   count = days.count()
   if count <= longest_list { return Description { phrases: [:dates(days.dates())] } }

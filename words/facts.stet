@@ -1,8 +1,11 @@
 // The kinds of thing that a description can say about a day, and which are worth saying of a set.
 
+part facts_lemmas
+
 import time { Date, Day, Month, Year }
 import ../core/day_set { DaySet }
-import ../core/digits
+import ../core/digits { agrees_by_place, digit_at }
+import ../core/plain { has, resembles }
 
 pub type MonthDay = (Month, Day)
 pub type WeekdayNumber = Int where 1 <= it <= 7
@@ -27,6 +30,18 @@ pub fn Fact.holds(self, date: Date) -> Bool {
     }
     :year_digits(pattern) => digits.fits(pattern, date.year)
     :between(first, last) => first <= date <= last
+  }
+}
+
+pub spec fn Fact.holds_of_all(self, days: DaySet) -> Bool {
+  every date: Date {
+    if has(days, date) { @holds(date) }
+  }
+}
+
+pub spec fn fits_the_true_ones(said: [Fact], days: DaySet, date: Date) -> Bool {
+  every fact in said {
+    if fact.holds_of_all(days) { fact.holds(date) }
   }
 }
 
@@ -70,6 +85,10 @@ pub spec fn Fact.is_within_years(self, first_year: Int, last_year: Int) -> Bool 
 // They needn't be true, since `outline` checks each one.
 pub fn candidates(days: DaySet) -> List<Fact> {
   proved require not days.is_empty()
+  claim every date: Date {
+    if fits_the_true_ones(result, days, date) { resembles(date, days) }
+  }
+
   claim are_narrowest_first(result)
   claim every fact in result {
     fact.is_within_years(
@@ -81,7 +100,7 @@ pub fn candidates(days: DaySet) -> List<Fact> {
   first = Date.from_day_number(days.first())
   last = Date.from_day_number(days.last())
   seen = survey(days)
-  days_of_month = Set.of(seen.month_days.map(month_day => month_day.1)).keys().sorted()
+  days_of_month = seen.days_of_month()
   lowest = days_of_month.first() else panic("there's a possible day")
   highest = days_of_month.last() else panic("there's a possible day")
 
@@ -91,13 +110,16 @@ pub fn candidates(days: DaySet) -> List<Fact> {
   prove every day in days_of_month { lowest <= day <= highest }
   prove Fact.days_of_month(days_of_month).implies(:days_of_month(day_range))
 
+  months = seen.months()
+  pattern = shared_digits(seen.years)
+  proof resembles_by_parts(days, first, last, seen.years, pattern, months, days_of_month)
   [
     :days_of_month(days_of_month),
-    :year_digits(shared_digits(seen.years)),
+    :year_digits(pattern),
     :between(first, last),
     shortest_part_of_year(seen.month_days),
     :days_of_month(day_range),
-    :months(Set.of(seen.month_days.map(month_day => month_day.0)).keys()),
+    :months(months),
     :weekday(first.weekday()),
   ]
 }
@@ -113,37 +135,137 @@ fn days_from(first: Day, last: Day) -> List<Day> {
 // The years and the days of the year that occur in a set, in order.
 type Survey { years: List<Year>, month_days: List<MonthDay> }
 
+fn Survey.months(self) -> List<Month> {
+  claim every month: Month {
+    result.has(month) == any seen in @month_days { seen.0 == month }
+  }
+
+  Set.of(@month_days.map(month_day => month_day.0)).keys()
+}
+
+fn Survey.days_of_month(self) -> List<Day> {
+  claim every day: Day {
+    result.has(day) == any seen in @month_days { seen.1 == day }
+  }
+
+  claim result.is_sorted()
+
+  Set.of(@month_days.map(month_day => month_day.1)).keys().sorted()
+}
+
 fn survey(days: DaySet) -> Survey {
+  claim every date: Date {
+    if has(days, date) {
+      result.years.has(date.year) and result.month_days.has((date.month, date.day))
+    }
+  }
+
+  claim every year in result.years {
+    any date: Date { has(days, date) and date.year == year }
+  }
+
+  claim every seen in result.month_days {
+    any date: Date {
+      has(days, date) and date.month == seen.0 and date.day == seen.1
+    }
+  }
+
   var years = List<Year>(), occurs = [[false; 32]; 13]
-  for run in days.runs {
-    for day in run.first..=run.last {
+  for at, run in days.runs {
+    invariant every date: Date {
+      if at > 0 and has(days, date) and date.day_number() <= days.runs[at - 1].last {
+        years.has(date.year) and occurs[date.month][date.day]
+      }
+    }
+
+    invariant every year in years {
+      any date: Date { has(days, date) and date.year == year }
+    }
+
+    invariant every m in 1..13 {
+      every d in 1..32 {
+        if occurs[m][d] {
+          any date: Date { has(days, date) and date.month == m and date.day == d }
+        }
+      }
+    }
+
+    for day in run.first..run.last + 1 {
+      invariant every other: Date {
+        if has(days, other) and other.day_number() < day {
+          years.has(other.year) and occurs[other.month][other.day]
+        }
+      }
+
+      invariant every year in years {
+        any other: Date { has(days, other) and other.year == year }
+      }
+
+      invariant every m in 1..13 {
+        every d in 1..32 {
+          if occurs[m][d] {
+            any other: Date { has(days, other) and other.month == m and other.day == d }
+          }
+        }
+      }
+
       date = Date.from_day_number(day)
+      prove has(days, date)
       occurs[date.month][date.day] = true
       if years.last() != date.year { years.push(date.year) }
     }
   }
 
+  Survey { years, month_days: marked(occurs) }
+}
+
+fn marked(occurs: [[Bool; 32]; 13]) -> List<MonthDay> {
+  claim every seen: MonthDay { result.has(seen) == occurs[seen.0][seen.1] }
+
   var month_days = List<MonthDay>()
-  for month in 1..=12 {
-    for day in 1..=31 {
+  for month in 1..13 {
+    invariant every seen: MonthDay {
+      month_days.has(seen) == (seen.0 < month and occurs[seen.0][seen.1])
+    }
+
+    for day in 1..32 {
+      invariant every seen: MonthDay {
+        month_days.has(seen)
+          == ((seen.0 < month or (seen.0 == month and seen.1 < day)) and occurs[seen.0][seen.1])
+      }
+
       if occurs[month][day] { month_days.push((month, day)) }
     }
   }
 
-  Survey { years, month_days }
+  month_days
 }
 
 // Writes the digits on which all the years agree, with a ? in each other place.
 fn shared_digits(years: [Year]) -> Text {
+  claim are_shared_digits(result.bytes, years) and result.size == 4
+
   first = years.first() else panic("there's a possible day")
   var pattern = ""
   for place in 0..4 {
+    invariant pattern.size == place and are_shared_digits(pattern.bytes, years)
+
     digit = digits_of(first)[place]
     is_shared = years.all(year => digits_of(year)[place] == digit)
-    if is_shared { pattern.add_int(digit) } else { pattern.push(digits.unknown) }
+    if is_shared { pattern.push(u8('0' + digit)) } else { pattern.push(digits.unknown) }
   }
 
   pattern
+}
+
+spec fn are_shared_digits(pattern: [u8], years: [Year]) -> Bool {
+  years.size > 0 and every place, c in pattern {
+    if c == '?' {
+      any year in years { digit_at(year, place) != digit_at(years[0], place) }
+    } else {
+      every year in years { c == '0' + digit_at(year, place) }
+    }
+  }
 }
 
 fn digits_of(year: Year) -> [Int; 4] { [year / 1000, year / 100 % 10, year / 10 % 10, year % 10] }

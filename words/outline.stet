@@ -4,6 +4,7 @@
 import time { Date, Year }
 import ../core/calendar
 import ../core/day_set { DaySet }
+import ../core/plain { is_plain }
 import ./facts { Fact }
 
 // A range of years and some facts, which together allow the days in `fitting`.
@@ -23,14 +24,27 @@ pub fn Outline.of(days: DaySet) -> Outline {
     result.fitting.includes(date.day_number()) == result.allows(date)
   }
 
+  claim if is_plain(days) { result.fitting == days }
   claim facts.are_of_different_kinds(result.facts)
   claim every fact in result.facts { fact.is_within_years(result.first_year, result.last_year) }
 
   first = Date.from_day_number(days.first())
   last = Date.from_day_number(days.last())
 
-  var said = facts.candidates(days).filter(fact => is_true_of_all(fact, days))
+  proposed = facts.candidates(days)
+  var said = proposed.filter(fact => is_true_of_all(fact, days))
   var fitting = days_fitting(first.year, last.year, said)
+  prove if is_plain(days) { fitting == days } by {
+    prove every fact in proposed {
+      if fact.holds_of_all(days) { said.has(fact) }
+    }
+
+    prove every date: Date {
+      if plain.has(fitting, date) { facts.fits_the_true_ones(proposed, days, date) }
+    }
+
+    day_set.same_dates_same_runs(fitting, days)
+  }
 
   // Leave out each fact that adds too little to the others.
   var at = 0
@@ -41,6 +55,7 @@ pub fn Outline.of(days: DaySet) -> Outline {
         == (first.year <= date.year <= last.year and every fact in said { fact.holds(date) })
     }
 
+    invariant if is_plain(days) { fitting == days }
     invariant facts.are_narrowest_first(said)
     invariant facts.are_of_different_kinds(said[..at])
     decreases said.size - at
@@ -57,7 +72,7 @@ pub fn Outline.of(days: DaySet) -> Outline {
       day_set.same_dates_same_runs(wider, fitting)
     }
 
-    if is_close_enough(wider.count(), fitting.count(), days.count()) {
+    if is_close_enough(wider, fitting, days) {
       said = others
       fitting = wider
     } else {
@@ -70,20 +85,14 @@ pub fn Outline.of(days: DaySet) -> Outline {
 
 // Words that can be exact have to stay exact. Where they can't be, a clause that rules out only a
 // few days, such as each 29 February, just makes them harder to read.
-fn is_close_enough(without_fact: Int, with_fact: Int, possible: Int) -> Bool {
-  if with_fact == possible {
-    without_fact == possible
-  } else {
-    without_fact - without_fact / 20 <= with_fact
-  }
+fn is_close_enough(without_fact: DaySet, with_fact: DaySet, possible: DaySet) -> Bool {
+  if with_fact == possible { return without_fact == possible }
+  allowed = without_fact.count()
+  allowed - allowed / 20 <= with_fact.count()
 }
 
 fn is_true_of_all(fact: Fact, days: DaySet) -> Bool {
-  claim if result {
-    every date: Date {
-      if days.includes(date.day_number()) { fact.holds(date) }
-    }
-  }
+  claim result == fact.holds_of_all(days)
 
   for run in days.runs {
     for day in run.first..run.last + 1 {

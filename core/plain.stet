@@ -1,0 +1,95 @@
+// Sets of days that can be told by their parts, as those of accounts can until they're shifted.
+// This is only for proofs. It links what an account says to what a description is able to say.
+
+import time { Date }
+import ./account { Account }
+import ./day_set { DaySet }
+import ./digits { could_spell, digit_at }
+
+// Whether the set has every day that resembles its own.
+pub spec fn is_plain(days: DaySet) -> Bool {
+  every date: Date {
+    if resembles(date, days) { has(days, date) }
+  }
+}
+
+// Whether no one part of the date tells it from the days of the set. Its weekday, or a digit of its
+// year, only does so if they all share another.
+pub spec fn resembles(date: Date, days: DaySet) -> Bool {
+  (any other: Date { has(days, other) and other <= date })
+    and (any other: Date { has(days, other) and date <= other })
+    and (any other: Date { has(days, other) and other.month == date.month })
+    and (any other: Date { has(days, other) and other.day == date.day })
+    and has_like_weekday(date, days)
+    and every place in 0..4 { has_like_digit(date, days, place) }
+}
+
+pub spec fn has_like_weekday(date: Date, days: DaySet) -> Bool {
+  any a: Date {
+    any b: Date {
+      has(days, a)
+        and has(days, b)
+        and (a.weekday() == date.weekday() or a.weekday() != b.weekday())
+    }
+  }
+}
+
+pub spec fn has_like_digit(date: Date, days: DaySet, place: Int) -> Bool {
+  any a: Date {
+    any b: Date {
+      has(days, a)
+        and has(days, b)
+        and (digit_at(a.year, place) == digit_at(date.year, place)
+          or digit_at(a.year, place) != digit_at(b.year, place))
+    }
+  }
+}
+
+pub spec fn has(days: DaySet, date: Date) -> Bool { days.includes(date.day_number()) }
+
+pub proof fn account_is_plain(said: Account, days: DaySet) {
+  require said.is_well_formed()
+  require every date: Date { has(days, date) == said.allows(date) }
+  claim is_plain(days)
+
+  prove every date: Date {
+    if resembles(date, days) { has(days, date) }
+  } by {
+    prove every other: Date {
+      if has(days, other) { digits.agrees_by_place(said.year.bytes, other.year) }
+    } by {
+      digits.year_by_place(said.year.bytes, other.year)
+    }
+
+    prove every place in 0..4 {
+      said.year.bytes[place] == '?' or said.year.bytes[place] == '0' + digit_at(date.year, place)
+    } by {
+      prove has_like_digit(date, days, place)
+    }
+
+    digits.year_by_place(said.year.bytes, date.year)
+    prove could_spell(said.year.bytes, date.year)
+    prove said.allows(date)
+  }
+}
+
+pub proof fn intersection_is_plain(a: DaySet, b: DaySet, both: DaySet) {
+  require every date: Date { has(both, date) == (has(a, date) and has(b, date)) }
+  claim if is_plain(a) and is_plain(b) { is_plain(both) }
+
+  prove every date: Date {
+    if resembles(date, both) { resembles(date, a) and resembles(date, b) }
+  } by {
+    resembles_wider(date, both, a)
+    resembles_wider(date, both, b)
+  }
+}
+
+proof fn resembles_wider(date: Date, days: DaySet, wider: DaySet) {
+  require resembles(date, days)
+  require every other: Date {
+    if has(days, other) { has(wider, other) }
+  }
+
+  claim resembles(date, wider)
+}
