@@ -3,7 +3,8 @@
 
 pub module
 
-must only panic explicitly
+must not panic
+must terminate
 
 import time { Date, days_between }
 import ./core/account

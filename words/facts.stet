@@ -82,7 +82,7 @@ pub spec fn Fact.is_within_years(self, first_year: Int, last_year: Int) -> Bool 
 }
 
 // Proposes facts that fit these days closely, beginning with those that are the clumsiest to say.
-// They needn't be true, since `outline` checks each one.
+// They needn't all be true, since `outline` checks each one.
 pub fn candidates(days: DaySet) -> List<Fact> {
   proved require not days.is_empty()
   claim every date: Date {
@@ -101,8 +101,9 @@ pub fn candidates(days: DaySet) -> List<Fact> {
   last = Date.from_day_number(days.last())
   seen = survey(days)
   days_of_month = seen.days_of_month()
-  lowest = days_of_month.first() else panic("there's a possible day")
-  highest = days_of_month.last() else panic("there's a possible day")
+  prove has(days, first) and days_of_month.has(first.day)
+  lowest = days_of_month[0]
+  highest = days_of_month[days_of_month.size - 1]
 
   // A weekday leaves holes among the days of the month, which the unbroken range reads better
   // without.
@@ -243,14 +244,14 @@ fn marked(occurs: [[Bool; 32]; 13]) -> List<MonthDay> {
 
 // Writes the digits on which all the years agree, with a ? in each other place.
 fn shared_digits(years: [Year]) -> Text {
+  proved require not years.is_empty()
   claim are_shared_digits(result.bytes, years) and result.size == 4
 
-  first = years.first() else panic("there's a possible day")
   var pattern = ""
   for place in 0..4 {
     invariant pattern.size == place and are_shared_digits(pattern.bytes, years)
 
-    digit = digits_of(first)[place]
+    digit = digits_of(years[0])[place]
     is_shared = years.all(year => digits_of(year)[place] == digit)
     if is_shared { pattern.push(u8('0' + digit)) } else { pattern.push(digits.unknown) }
   }
@@ -272,10 +273,11 @@ fn digits_of(year: Year) -> [Int; 4] { [year / 1000, year / 100 % 10, year / 10 
 
 // The year is a circle, so the shortest part that has all these days leaves out their widest gap.
 fn shortest_part_of_year(month_days: [MonthDay]) -> Fact {
+  proved require not month_days.is_empty()
+  proved require every month_day in month_days { is_in_leap_year(month_day) }
   claim result is :part_of_year(_, _)
 
-  var from = month_days.first() else panic("there's a possible day")
-  var to = month_days.last() else panic("there's a possible day")
+  var from = month_days[0], to = month_days[month_days.size - 1]
   var widest_gap = place_in_year(from) + 366 - place_in_year(to)
   for at in 1..month_days.size {
     gap = place_in_year(month_days[at]) - place_in_year(month_days[at - 1])
@@ -290,6 +292,11 @@ fn shortest_part_of_year(month_days: [MonthDay]) -> Fact {
 }
 
 fn place_in_year(month_day: MonthDay) -> Int {
-  date = Date.of(2000, month_day.0, month_day.1) else panic("a leap year has every day")
-  date.day_of_year()
+  proved require is_in_leap_year(month_day)
+
+  Date { year: 2000, month: month_day.0, day: month_day.1 }.day_of_year()
+}
+
+spec fn is_in_leap_year(month_day: MonthDay) -> Bool {
+  month_day.1 <= time.days_in_month(2000, month_day.0)
 }
