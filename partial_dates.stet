@@ -57,6 +57,7 @@ pub proof fn equal_dates_have_the_same_days(a: PartialDate, b: PartialDate) {
 // Returns the date whose possible days are those that fit every part of the account.
 pub fn PartialDate.new(said: Account) -> PartialDate fails BadDigits | Contradiction {
   claim (fails BadDigits(_)) == not said.is_well_formed()
+  claim if fails BadDigits(bad) { said.is_at_fault(bad) }
   claim if fails Contradiction(_) {
     every day: Date { not said.allows(day) }
   }

@@ -86,6 +86,15 @@ pub spec fn Account.is_well_formed(self) -> Bool {
   has_places(@year.bytes, 4) and is_month_or_day(@month.bytes) and is_month_or_day(@day.bytes)
 }
 
+// Whether the complaint quotes a part of this account that really is badly written.
+pub spec fn Account.is_at_fault(self, bad: BadDigits) -> Bool {
+  match bad.part {
+    :year => bad.text == @year and not has_places(@year.bytes, 4)
+    :month => bad.text == @month and not is_month_or_day(@month.bytes)
+    :day => bad.text == @day and not is_month_or_day(@day.bytes)
+  }
+}
+
 spec fn has_places(text: [u8], places: Int) -> Bool {
   text.size == places and every c in text { c == '?' or '0' <= c <= '9' }
 }
@@ -96,6 +105,7 @@ spec fn is_month_or_day(text: [u8]) -> Bool {
 
 pub fn allowed_days(account: Account) -> DaySet fails BadDigits {
   claim succeeds == account.is_well_formed()
+  claim if fails BadDigits(bad) { account.is_at_fault(bad) }
   claim if succeeds {
     every date: Date { result.includes(date.day_number()) == account.allows(date) }
   }

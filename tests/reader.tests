@@ -46,8 +46,8 @@ fn read_phrase(words: [Str], edit fitting: List<Day>) -> Int {
     ["in", "a", "year", "of", "the", "form", form, ..] =>
       keep(edit fitting, 7, day => model.matches(form, day.year.zero_pad(4)))
     ["in", "the", "years", from, "to", to, ..] =>
-      keep(edit fitting, 6, day => number(from) <= day.year <= number(to))
-    ["in", "the", decade, ..] =>
+      keep(edit fitting, 6, day => year_of(from) <= day.year <= year_of(to))
+    ["in", "the", decade, ..] if not decade.ends_with("00s") =>
       keep(edit fitting, 3, day => "{(day.year / 10).zero_pad(3)}0s" == decade)
     ["in", year, ..] if is_year(year) => keep(edit fitting, 2, day => day.year == number(year))
     [year, ..] if is_year(year) => keep(edit fitting, 1, day => day.year == number(year))
@@ -64,7 +64,7 @@ fn read_phrase(words: [Str], edit fitting: List<Day>) -> Int {
       keep(edit fitting, 6, day => listed.has(day.day))
     }
     ["from", from, "to", to, ..] =>
-      keep(edit fitting, 4, day => number(from) <= day.year <= number(to))
+      keep(edit fitting, 4, day => year_of(from) <= day.year <= year_of(to))
     ["from", _, _, "to", _, _, "or", "from", ..] =>
       keep(edit fitting, 13, day => is_within(words, day) or is_within(words[7..], day))
     ["from", _, _, "to", ..] => keep(edit fitting, 6, day => is_within(words, day))
@@ -127,10 +127,7 @@ fn is_within(words: [Str], day: Day) -> Bool {
 // Dates are compared as numbers, such as 19230313.
 fn key(day: Day) -> Int { day.year * 10_000 + day.month * 100 + day.day }
 
-fn date_of(words: [Str]) -> Int {
-  if not is_year(words[2]) { panic("that isn't a year") }
-  number(words[2]) * 10_000 + month_day_of(words)
-}
+fn date_of(words: [Str]) -> Int { year_of(words[2]) * 10_000 + month_day_of(words) }
 
 fn month_day_of(words: [Str]) -> Int {
   (month_of(words[1]) else panic("that isn't a month")) * 100 + number(words[0])
@@ -147,4 +144,9 @@ fn ordinal_of(word: Str) -> Int? {
 }
 
 fn is_year(word: Str) -> Bool { word.size == 4 and word.to_int() is not none }
+
+fn year_of(word: Str) -> Int {
+  if is_year(word) { number(word) } else { panic("that isn't a year") }
+}
+
 fn number(word: Str) -> Int { word.to_int() else panic("that isn't a number") }

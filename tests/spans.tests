@@ -41,6 +41,15 @@ test "the time between two dates is put in words" {
   expect "{tenth.days_apart(other)}" == apart
 }
 
+test "long times are written with commas" {
+  unknown = PartialDate(Account {})
+  expect "{unknown.days_until(unknown)}" == "from 3,652,424 days earlier to 3,652,424 days later"
+
+  (twenties, fifties) =
+    (PartialDate(Account { year: "192?" }), PartialDate(Account { year: "195?" }))
+  expect "{twenties.days_apart(fifties)}" == "from 7,306 to 14,609 days apart"
+}
+
 test "times and certainty agree with trying every pair of days" (
   a: Memory,
   b: Memory,

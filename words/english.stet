@@ -36,7 +36,8 @@ pub fn Description.of(days: DaySet) -> Description {
     remark.possible == days.count() and remark.allowed == result.days_allowed()
   }
 
-  claim if is_plain(days) { result.remark is none }
+  claim if is_plain(days) or days.runs.size <= 3 { result.remark is none }
+  claim if days.count() <= 3 { result.phrases is [:dates(_)] }
 
   count = days.count()
   if count <= longest_list { return Description { phrases: [:dates(days.dates())] } }
