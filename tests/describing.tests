@@ -113,6 +113,16 @@ test "words that allow more than the possible days say so" {
     == "a day from 19 February to 21 March in the 1920s (only 310 of those 313 days are possible)"
 }
 
+// The bounds rule out enough days at first, but only 22 of 443 once another clause has been left
+// out.
+test "a clause is left out if it rules out too little beside those that remain" {
+  expect words(
+    Account { earliest_year: 1892, latest_year: 1910, day: "2?", weekday: :monday },
+    -245,
+  )
+    == "a Monday from the 17th to the 29th of a month in the years 1891 to 1910 (only 323 of those 443 days are possible)"
+}
+
 test "a date prints as its description" {
   expect "{PartialDate(Account { year: "192?" })}" == "a day in the 1920s"
 }

@@ -58,7 +58,7 @@ pub fn Outline.of(days: DaySet) -> Outline {
     invariant if is_plain(days) { fitting == days }
     invariant facts.are_narrowest_first(said)
     invariant facts.are_of_different_kinds(said[..at])
-    decreases said.size - at
+    decreases (said.size, said.size - at)
 
     others = said[..at] + said[at + 1..]
     wider = days_fitting(first.year, last.year, others)
@@ -73,6 +73,8 @@ pub fn Outline.of(days: DaySet) -> Outline {
     }
 
     if is_close_enough(wider, fitting, days) {
+      // A fact that was kept may rule out too small a share, once more days are allowed.
+      if wider != fitting { at = 0 }
       said = others
       fitting = wider
     } else {

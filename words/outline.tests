@@ -1,4 +1,4 @@
-import ../core/account { Account, allowed_days }
+import ../core/account { Account, Weekday, allowed_days }
 
 fn days_of(said: Account, shift: Int = 0) -> DaySet {
   days = allowed_days(said)
@@ -43,4 +43,44 @@ test "when no facts fit exactly, they allow more days and never fewer" {
   days = days_of(Account { year: "19?5" }, 10)
   fitting = outline_of(days).fitting
   expect fitting != days and fitting.intersection(days) == days
+}
+
+type Shift = Int where -400 <= it <= 400
+type Span = Int where 0 <= it <= 30
+type Choice = Int where 0 <= it <= 4
+
+test "an outline that can't be exact has no fact that rules out one day in twenty or fewer" (
+  span: Span,
+  choices: [Choice; 3],
+  weekday: Weekday?,
+  shift: Shift,
+) {
+  said = Account {
+    earliest_year: 1892,
+    latest_year: 1894 + span,
+    year: ["????", "???2", "???3", "?8??", "??9?"][choices[0]],
+    month: ["??", "0?", "1?", "?2", "03"][choices[1]],
+    day: ["??", "0?", "1?", "2?", "?1"][choices[2]],
+    weekday,
+  }
+
+  if allowed_days(said).is_empty() { return }
+  days = days_of(said, shift)
+  outline = outline_of(days)
+  if outline.fitting == days { return }
+  for at in 0..outline.facts.size {
+    others = outline.facts[..at] + outline.facts[at + 1..]
+    allowed = days_fitting(outline.first_year, outline.last_year, others).count()
+    expect (allowed - outline.fitting.count()) * 20 > allowed
+  }
+}
+
+test "one day in twenty is the most that leaving out a fact may let in" {
+  (possible, wider) = (first_days(50), first_days(100))
+  expect is_close_enough(wider, first_days(95), possible)
+  expect not is_close_enough(wider, first_days(94), possible)
+}
+
+fn first_days(count: Int) -> DaySet {
+  days_of(Account { not_after: Date { year: 0, month: 1, day: 1 }.plus_days(count - 1) })
 }
