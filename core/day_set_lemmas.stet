@@ -10,19 +10,13 @@ proof fn runs_add_up(set: DaySet, size: Int, end: Int) {
   decreases size
   claim range_list(-719_528, end).count(day => set.includes(day)) == total_size(set.runs[..size])
 
-  if size == 0 {
-    count_range(range_list(-719_528, end), day => set.includes(day))
-    return
-  }
+  if size == 0 { return }
 
   run = set.runs[size - 1]
   runs_add_up(set, size - 1, run.first)
-  range_list_join(-719_528, run.first, run.last + 1)
   range_list_join(-719_528, run.last + 1, end)
   prove range_list(run.first, run.last + 1).count(day => set.includes(day))
     == run.last - run.first + 1
-  prove every day in run.last + 1..end { not set.includes(day) }
-  prove range_list(run.last + 1, end).count(day => set.includes(day)) == 0
 }
 
 // There's only one way to write each set.
@@ -35,7 +29,6 @@ pub proof fn same_dates_same_runs(a: DaySet, b: DaySet) {
 
   prove every day: DayNumber { a.includes(day) == b.includes(day) } by {
     time.date_round_trip_from_day(day)
-    prove Date.from_day_number(day).day_number() == day
   }
 
   first_runs_agree(a, b, min(a.runs.size, b.runs.size))
@@ -54,8 +47,5 @@ proof fn first_runs_agree(a: DaySet, b: DaySet, size: Int) {
   first_runs_agree(a, b, size - 1)
   ours = a.runs[size - 1]
   theirs = b.runs[size - 1]
-  prove b.includes(ours.first) and a.includes(theirs.first)
-  prove ours.first == theirs.first
   prove not a.includes(ours.last + 1) and not b.includes(theirs.last + 1)
-  prove ours.last == theirs.last
 }

@@ -60,7 +60,5 @@ pub spec fn agrees_by_place(digits: [u8], year: Int) -> Bool {
 
 pub proof fn year_by_place(digits: [u8], year: Int) {
   require digits.size == 4 and 0 <= year <= 9999
-  claim could_spell(digits, year) == agrees_by_place(digits, year) by {
-    unfold could_spell(digits, year) 5
-  }
+  claim could_spell(digits, year) == agrees_by_place(digits, year)
 }

@@ -57,8 +57,6 @@ pub proof fn account_is_plain(said: Account, days: DaySet) {
   } by {
     prove every other: Date {
       if has(days, other) { digits.agrees_by_place(said.year.bytes, other.year) }
-    } by {
-      digits.year_by_place(said.year.bytes, other.year)
     }
 
     prove every place in 0..4 {
@@ -68,8 +66,6 @@ pub proof fn account_is_plain(said: Account, days: DaySet) {
     }
 
     digits.year_by_place(said.year.bytes, date.year)
-    prove could_spell(said.year.bytes, date.year)
-    prove said.allows(date)
   }
 }
 
@@ -79,17 +75,5 @@ pub proof fn intersection_is_plain(a: DaySet, b: DaySet, both: DaySet) {
 
   prove every date: Date {
     if resembles(date, both) { resembles(date, a) and resembles(date, b) }
-  } by {
-    resembles_wider(date, both, a)
-    resembles_wider(date, both, b)
   }
-}
-
-proof fn resembles_wider(date: Date, days: DaySet, wider: DaySet) {
-  require resembles(date, days)
-  require every other: Date {
-    if has(days, other) { has(wider, other) }
-  }
-
-  claim resembles(date, wider)
 }

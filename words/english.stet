@@ -145,12 +145,11 @@ fn clauses_of(said: [Fact]) -> Clauses {
 
   var clauses = Clauses {}
   for at, fact in said {
+    // No fact overwrites another, so the clauses say just what the facts so far do.
     invariant every later in at..said.size { not clauses.has_kind_of(said[later]) }
     invariant every date: Date {
       clauses.allows(date) == every done in 0..at { said[done].holds(date) }
     }
-
-    invariant if clauses.between is some((first, last)) { said.has(:between(first, last)) }
 
     match fact {
       :weekday(number) => clauses.weekday = Weekday.all[number - 1]
@@ -239,7 +238,6 @@ fn ranges_of<T: Copy>(items: [T], most_listed: Int, number_of: pure fn(T) -> Int
 
   var ranges = List<(T, T)>(), start = 0
   for at, item in items {
-    invariant 0 <= start <= at and (start == at or at < items.size)
     invariant every i in start..min(at + 1, items.size) {
       number_of(items[i]) == number_of(items[start]) + i - start
     }

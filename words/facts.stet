@@ -198,20 +198,7 @@ fn survey(days: DaySet) -> Survey {
         }
       }
 
-      invariant every year in years {
-        any other: Date { has(days, other) and other.year == year }
-      }
-
-      invariant every m in 1..13 {
-        every d in 1..32 {
-          if occurs[m][d] {
-            any other: Date { has(days, other) and other.month == m and other.day == d }
-          }
-        }
-      }
-
       date = Date.from_day_number(day)
-      prove has(days, date)
       occurs[date.month][date.day] = true
       if years.last() != date.year { years.push(date.year) }
     }
@@ -225,16 +212,7 @@ fn marked(occurs: [[Bool; 32]; 13]) -> List<MonthDay> {
 
   var month_days = List<MonthDay>()
   for month in 1..13 {
-    invariant every seen: MonthDay {
-      month_days.has(seen) == (seen.0 < month and occurs[seen.0][seen.1])
-    }
-
     for day in 1..32 {
-      invariant every seen: MonthDay {
-        month_days.has(seen)
-          == ((seen.0 < month or (seen.0 == month and seen.1 < day)) and occurs[seen.0][seen.1])
-      }
-
       if occurs[month][day] { month_days.push((month, day)) }
     }
   }

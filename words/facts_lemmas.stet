@@ -37,8 +37,6 @@ proof fn resembles_by_parts(
   require pattern.size == 4 and are_shared_digits(pattern.bytes, years)
   claim every date: Date {
     if has(days, date) { digits.could_spell(pattern.bytes, date.year) }
-  } by {
-    digits.year_by_place(pattern.bytes, date.year)
   }
 
   claim every date: Date {
@@ -52,7 +50,6 @@ proof fn resembles_by_parts(
     }
   } by {
     digits.year_by_place(pattern.bytes, date.year)
-    prove plain.has_like_weekday(date, days)
     prove every place in 0..4 { plain.has_like_digit(date, days, place) } by {
       cases pattern.bytes[place] == '?'
     }
