@@ -23,4 +23,12 @@ fn main() {
     thursdays.describe() == "a Thursday in the years 0000 to 9999",
     "the description of Thursdays",
   )
+
+  // 19 February isn't possible in any of the 2,424 leap years.
+  marches = PartialDate(Account { earliest_year: 1, latest_year: 9998, month: "03" })
+  check(
+    marches.plus_days(-10).describe()
+      == "a day from 19 February to 21 March in the years 0001 to 9998 (only 309,938 of those 312,362 days are possible)",
+    "a description that isn't exact",
+  )
 }

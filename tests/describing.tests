@@ -104,6 +104,23 @@ test "a few stretches are listed, where that's shorter or more exact" {
     == "a day from 6 February 1923 to 5 March 1923 or on 6 December 1923"
 }
 
+test "four stretches are too many to list" {
+  expect words(Account { earliest_year: 1800, latest_year: 2199, year: "??23" }, 1)
+    == "a day in a year of the form ??2? from 1823 to 2124 (only 1,460 of those 11,690 days are possible)"
+}
+
+test "three days of the month in a row are named, and more are a range" {
+  expect words(Account { year: "1924", day: "?1" }, 31)
+    .starts_with("the 1st, 2nd, 3rd, 11th, 12th, 13th, 21st, 22nd, 23rd or 31st of a month,")
+  expect words(Account { year: "192?", day: "?1" }, 31)
+    .starts_with("the 1st to 4th, 11th to 14th, 21st to 24th or 31st of a month,")
+}
+
+test "a comma keeps a part of the year apart from the days before it" {
+  expect words(Account { year: "192?", month: "08", day: "?1" }, 10)
+    == "the 10th, 11th, 21st or 31st of a month, from 11 August to 10 September in the 1920s"
+}
+
 test "words that allow more than the possible days say so" {
   expect words(Account { year: "19?5" }, 10)
     == "a day in the years 1905 to 1996 (only 3,650 of those 33,603 days are possible)"

@@ -39,6 +39,7 @@ pub spec fn Fact.holds_of_all(self, days: DaySet) -> Bool {
   }
 }
 
+// Whether the date fits each of these facts that's true of the whole set.
 pub spec fn fits_the_true_ones(said: [Fact], days: DaySet, date: Date) -> Bool {
   every fact in said {
     if fact.holds_of_all(days) { fact.holds(date) }
@@ -77,6 +78,7 @@ pub spec fn Fact.implies(self, other: Fact) -> Bool {
   }
 }
 
+// A description gives its bounds in place of its range of years, so they mustn't reach outside it.
 pub spec fn Fact.is_within_years(self, first_year: Int, last_year: Int) -> Bool {
   if self is :between(first, last) { first_year <= first.year and last.year <= last_year }
 }
@@ -207,6 +209,7 @@ fn survey(days: DaySet) -> Survey {
   Survey { years, month_days: marked(occurs) }
 }
 
+// Lists the days of the year that are marked, in order.
 fn marked(occurs: [[Bool; 32]; 13]) -> List<MonthDay> {
   claim every seen: MonthDay { result.has(seen) == occurs[seen.0][seen.1] }
 
