@@ -24,7 +24,8 @@
 
 ## Other rules that a user would notice
 - A description names months and never a season, since readers take seasons in different ways.
-- The description of an account that hasn't been shifted allows exactly its possible days.
+- The description of an account, or of several that were combined, allows exactly its possible days
+  if nothing was shifted.
 - Up to three possible days are named one by one. Up to three stretches of days are too, where
   that's shorter or more exact than a pattern.
 - A description that can't be exact leaves out a clause that rules out no more than one day in twenty.

@@ -78,21 +78,42 @@ milliseconds at most, apart from listing millions of days.
 ## What's proved
 For every input:
 - A new date's possible days are exactly those that fit every part of its account. It's refused only
-  if its digits are badly written or no day fits.
+  if its digits are badly written or no day fits, and `BadDigits` quotes a part that's at fault.
 - Combining keeps exactly the days that both dates allow, and fails exactly when there are none.
 - A shift moves every possible day and adds none. It fails exactly when one would leave the calendar.
 - A date is called certainly earlier exactly when all its days come before all of the other's. The
   other answers of `compared_with` and `could_be_before` are exact too.
 - The time between any two possible days is within the least and the greatest, and some pair of days
   reaches each of those, for both `days_until` and `days_apart`.
-- `earliest` and `latest` are the first and the last possible day.
-- No index is out of range, and no arithmetic overflows.
+- `earliest` and `latest` are the first and the last possible day. `possible_days` lists each one
+  once, in order, and `day_count` is the length of that list.
+- Two dates are `==` exactly when they have the same possible days.
+- No call panics, and each one ends, as long as there's enough memory.
 
-## What's checked or only tested
-- The facts in a description, such as its weekday or its months, are checked against every possible
-  day on each call, and it's proved that only those that pass are kept.
-- Putting those facts into English, and naming a few days or stretches outright, is only tested. The
-  tests read the words back into days, and compare those with the possible ones.
-- The words for orders and times, `day_count`, `possible_days` and `==` are only tested.
+A description is a list of phrases, such as "a Tuesday", "in March" and "in the 1920s", and perhaps
+the remark "only N of those M days are possible". For every date:
+- Each possible day fits all the phrases, whether they give a pattern or name days outright.
+- It has the remark exactly when some other day fits them too. N is then the number of possible days,
+  and M is the number of days that fit.
+- It has no remark if the date was made from any number of accounts and never shifted, or if its days
+  lie in three stretches or fewer. Three days or fewer are named one by one.
 
-The tests also compare the package with a plain model that has a calendar of its own.
+### Where the proofs stop
+- **At the phrases, and not their letters.** `Phrase.allows` in words/phrases.stet says which days
+  each phrase stands for. That the English says the same to a reader is only tested.
+- **At Stet's calendar.** The proofs take leap years and weekdays from Stet's `time` module.
+
+The facts that a pattern might state are checked against every possible day on each call, and it's
+proved that only those that pass are used.
+
+## What's only tested
+- Spelling the phrases and the remark, and joining them in an order that reads well. Each phrase,
+  weekday, month, ordinal and year is tested by itself. Other tests read whole descriptions back into
+  days, and compare those with the possible ones.
+- Which of several true wordings is chosen, and how closely an inexact one fits.
+- The words for orders, times and failures.
+
+The tests also compare the package with a plain model that has a calendar of its own. They draw
+accounts from the whole calendar, and most often from its two ends and from around the years 100,
+1000, 1900 and 2000. Those span up to five centuries, and are shifted by any distance. A few fixed
+ones span the whole calendar.
