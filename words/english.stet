@@ -145,8 +145,9 @@ fn clauses_of(said: [Fact]) -> Clauses {
 
   var clauses = Clauses {}
   for at, fact in said {
-    // No fact overwrites another, so the clauses say just what the facts so far do.
     invariant every later in at..said.size { not clauses.has_kind_of(said[later]) }
+
+    // No fact overwrites another, so the clauses say just what the facts so far do.
     invariant every date: Date {
       clauses.allows(date) == every done in 0..at { said[done].holds(date) }
     }
