@@ -1,0 +1,41 @@
+// Checks that a date isn't made or described by going through each day that it spans. Times are
+// compared with one walk over the calendar, so that the machine's speed doesn't matter.
+import partial_dates { Account, PartialDate }
+import time { Date }
+
+fn walk_the_calendar() {
+  var firsts = 0
+  for number in -719_528..=2_932_896 {
+    if Date.from_day_number(number).day == 1 { firsts += 1 }
+  }
+
+  if firsts != 120_000 { panic("the calendar has 120,000 months") }
+}
+
+fn seconds_for(work: fn()) -> F64 {
+  start = Clock.monotonic()
+  work()
+  (Clock.monotonic() - start).float_seconds()
+}
+
+// It has several tries, since other programs can slow any one of them down.
+fn check_within(most_walks: F64, what: Str, work: fn()) {
+  var walks = 0.0
+  for _ in 0..10 {
+    walks = seconds_for(work) / seconds_for(walk_the_calendar)
+    if walks <= most_walks { return }
+  }
+
+  panic("{what} took {walks.to_fixed(1)} walks over the calendar, and may take {most_walks}")
+}
+
+fn date_of(said: Account) -> PartialDate {
+  PartialDate(said) catch _ { panic("an account here has no days") }
+}
+
+fn main() {
+  after_1850 = Account { not_before: Date { year: 1850, month: 6, day: 1 } }
+  check_within(1.0, "making and describing a date after 1850", () => {
+    _ = date_of(after_1850).describe()
+  })
+}
