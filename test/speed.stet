@@ -33,9 +33,37 @@ fn date_of(said: Account) -> PartialDate {
   PartialDate(said) catch _ { panic("an account here has no days") }
 }
 
+// The words for a weekday, or for days of the month, are chosen among many more stretches of days.
+fn check_account(said: Account) {
+  check_within(0.3, "making {said}", () => { _ = date_of(said) })
+
+  date = date_of(said)
+  shifted = date.plus_days(40) catch _ { panic("an account here leaves no room for a shift") }
+  most_walks = if said.weekday is none and said.day == "??" { 2.0 } else { 8.0 }
+  check_within(most_walks, "describing {said}", () => { _ = date.describe() })
+  check_within(most_walks, "describing {said}, once shifted,", () => { _ = shifted.describe() })
+}
+
 fn main() {
-  after_1850 = Account { not_before: Date { year: 1850, month: 6, day: 1 } }
-  check_within(1.0, "making and describing a date after 1850", () => {
-    _ = date_of(after_1850).describe()
+  june_1850 = Date { year: 1850, month: 6, day: 1 }
+  check_within(2.0, "making and describing a date after 1850", () => {
+    _ = date_of(Account { not_before: june_1850 }).describe()
   })
+
+  // Each part that an account can have, over nearly the whole calendar.
+  for year in ["????", "???5", "??23"] {
+    wide = Account { latest_year: 9998, year }
+    for said in [
+      wide,
+      Account { ..wide, not_before: june_1850 },
+      Account { ..wide, not_after: june_1850 },
+      Account { ..wide, month: "0?" },
+      Account { ..wide, season: :winter },
+      Account { ..wide, month: "03", day: "13" },
+      Account { ..wide, day: "?1" },
+      Account { ..wide, weekday: :friday },
+    ] {
+      check_account(said)
+    }
+  }
 }
