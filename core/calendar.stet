@@ -3,43 +3,112 @@
 import time { Date, DayNumber, Year }
 import ./day_set { DaySet, Run }
 
-// Returns the days from `first` to `last` that pass both tests. Years have a test of their own, so
-// that one which can't match is skipped whole.
+// Returns the days from `first` to `last` that pass both tests. `keeps` may only go by a date's
+// month, day and weekday. That lets it be tried on one year of each kind, and not on every day.
 pub fn days_where(
   first: Date,
   last: Date,
   keeps_year: pure fn(Year) -> Bool,
   keeps: pure fn(Date) -> Bool,
 ) -> DaySet {
+  proved require ignores_the_year(keeps)
   claim every date: Date {
     result.includes(date.day_number())
       == (first <= date <= last and keeps_year(date.year) and keeps(date))
   }
 
-  var found = DaySet.empty()
-  var day: Int = first.day_number()
-  while day <= last.day_number() {
-    invariant day >= first.day_number()
-
-    invariant every other: Date {
-      found.includes(other.day_number())
-        == (first <= other <= last
-          and other.day_number() < day
-          and keeps_year(other.year)
-          and keeps(other))
+  var found = DaySet.empty(), patterns = Map<YearKind, DaySet>()
+  for year in first.year..last.year + 1 {
+    invariant every kind, pattern in patterns { is_pattern_of(kind, pattern, keeps) }
+    invariant every date: Date {
+      found.includes(date.day_number())
+        == (first <= date <= last and date.year < year and keeps_year(date.year) and keeps(date))
     }
 
-    decreases last.day_number() - day
-
-    date = Date.from_day_number(day)
-    if keeps_year(date.year) {
-      if keeps(date) { found.append(Run { first: day, last: day }) }
-      day += 1
-    } else {
-      year_end = Date { year: date.year, month: 12, day: 31 }
-      day = year_end.day_number() + 1
+    if not keeps_year(year) { continue }
+    kind = kind_of(year)
+    pattern = patterns.get_or_insert_by(kind, () => pattern_of(year, keeps))
+    prove is_pattern_of(kind, pattern, keeps)
+    prove every day: DayNumber {
+      if found.includes(day) { day < start_of(year) }
+    } by {
+      time.date_round_trip_from_day(day)
     }
+
+    found.append_shifted(pattern, start_of(year), first.day_number(), last.day_number())
   }
 
   found
+}
+
+spec fn ignores_the_year(keeps: fn(Date) -> Bool) -> Bool {
+  every a: Date {
+    every b: Date {
+      if a.month == b.month and a.day == b.day and a.weekday() == b.weekday() {
+        keeps(a) == keeps(b)
+      }
+    }
+  }
+}
+
+// There are 14 kinds of year, and those of one kind have the same calendar.
+data YearKind { length: Int, first_weekday: Int }
+
+fn kind_of(year: Year) -> YearKind {
+  YearKind {
+    length: Date { year, month: 12, day: 31 }.day_of_year(),
+    first_weekday: Date { year, month: 1, day: 1 }.weekday(),
+  }
+}
+
+fn start_of(year: Year) -> DayNumber { Date { year, month: 1, day: 1 }.day_number() }
+
+// Returns the days of a year that pass the test, counting 1 January as day 0.
+fn pattern_of(year: Year, keeps: pure fn(Date) -> Bool) -> DaySet {
+  proved require ignores_the_year(keeps)
+  claim is_pattern_of(kind_of(year), result, keeps)
+
+  var pattern = DaySet.empty()
+  start = start_of(year)
+  for day in 0..kind_of(year).length {
+    invariant every other: Int {
+      pattern.includes(other) == (0 <= other < day and keeps(Date.from_day_number(start + other)))
+    }
+
+    if keeps(Date.from_day_number(start + day)) { pattern.append(Run { first: day, last: day }) }
+  }
+
+  prove every date: Date {
+    if kind_of(date.year) == kind_of(year) {
+      pattern.includes(date.day_number() - start_of(date.year)) == keeps(date)
+    }
+  } by {
+    years_of_a_kind_agree(date, year)
+  }
+
+  pattern
+}
+
+spec fn is_pattern_of(kind: YearKind, pattern: DaySet, keeps: fn(Date) -> Bool) -> Bool {
+  (every day: Int {
+    if pattern.includes(day) { 0 <= day < kind.length }
+  })
+    and every date: Date {
+      if kind_of(date.year) == kind {
+        pattern.includes(date.day_number() - start_of(date.year)) == keeps(date)
+      }
+    }
+}
+
+proof fn years_of_a_kind_agree(date: Date, year: Year) {
+  require kind_of(date.year) == kind_of(year)
+
+  spec day = date.day_number() - start_of(date.year)
+  claim 0 <= day < kind_of(year).length
+  claim Date.from_day_number(start_of(year) + day).month == date.month
+  claim Date.from_day_number(start_of(year) + day).day == date.day
+  claim Date.from_day_number(start_of(year) + day).weekday() == date.weekday()
+
+  twin = Date { year, month: date.month, day: date.day }
+  prove twin.day_number() == start_of(year) + day by { cases date.month }
 }

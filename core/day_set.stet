@@ -131,6 +131,42 @@ pub fn DaySet.append(edit self, run: Run) {
   }
 }
 
+// Moves each of the other set's days by `shift`, and adds those that then lie from `first` to
+// `last`. They have to come after all those in this set.
+pub fn DaySet.append_shifted(
+  edit self,
+  other: DaySet,
+  shift: DayNumber,
+  first: DayNumber,
+  last: DayNumber,
+) {
+  proved require every ours: Int {
+    every theirs: Int {
+      if @includes(ours) and other.includes(theirs) { ours < theirs + shift }
+    }
+  }
+
+  claim every day: Int {
+    @includes(day)
+      == ((old self).includes(day) or (first <= day <= last and other.includes(day - shift)))
+  }
+
+  for at, run in other.runs {
+    invariant every day: Int {
+      @includes(day)
+        == ((old self).includes(day)
+          or (first <= day <= last
+            and other.includes(day - shift)
+            and is_passed(other.runs, at, day - shift)))
+    }
+
+    from = max(run.first + shift, first)
+    to = min(run.last + shift, last)
+    prove other.includes(run.first)
+    if from <= to { @append(Run { first: from, last: to }) }
+  }
+}
+
 pub fn DaySet.intersection(self, other: DaySet) -> DaySet {
   claim every day: Int {
     result.includes(day) == (@includes(day) and other.includes(day))

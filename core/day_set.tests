@@ -34,3 +34,9 @@ test "no two days are closer than the closest" (a: List<NearDay>, b: List<NearDa
   expect a.any(day => day == ours) and b.any(day => day == theirs)
   expect a.all(x => b.all(y => (x - y).abs() >= (ours - theirs).abs()))
 }
+
+test "shifted days are cut to the bounds, and join the run before them" {
+  var set = set_of([-3, -2])
+  set.append_shifted(set_of([-5, -4, 0, 2, 3, 7]), 4, -1, 6)
+  expect set == set_of([-3, -2, -1, 0, 4, 6])
+}

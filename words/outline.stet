@@ -4,6 +4,7 @@
 import time { Date, Year }
 import ../core/calendar
 import ../core/day_set { DaySet }
+import ../core/digits
 import ../core/plain { is_plain }
 import ./facts { Fact }
 
@@ -111,8 +112,32 @@ fn days_fitting(first_year: Year, last_year: Year, said: [Fact]) -> DaySet {
       == (first_year <= date.year <= last_year and every fact in said { fact.holds(date) })
   }
 
-  first = Date { year: first_year, month: 1, day: 1 }
-  last = Date { year: last_year, month: 12, day: 31 }
+  // Bounds narrow the search.
+  var first = Date { year: first_year, month: 1, day: 1 }
+  var last = Date { year: last_year, month: 12, day: 31 }
+  for at, fact in said {
+    invariant every date: Date {
+      (first <= date <= last)
+        == (first_year <= date.year <= last_year and every i in 0..at {
+          if said[i] is :between(_, _) { said[i].holds(date) }
+        })
+    }
 
-  calendar.days_where(first, last, _ => true, date => said.all(fact => fact.holds(date)))
+    if fact is :between(from, to) {
+      first = max(first, from)
+      last = min(last, to)
+    }
+  }
+
+  // A year's digits are tested once for each year, and the remaining facts ignore the year.
+  calendar.days_where(
+    first,
+    last,
+    year => said.all(fact => if fact is :year_digits(pattern) {
+      digits.fits(pattern, year)
+    } else {
+      true
+    }),
+    date => said.all(fact => fact is :year_digits(_) | :between(_, _) or fact.holds(date)),
+  )
 }
