@@ -2,7 +2,7 @@
 
 part facts_lemmas
 
-import time { Date, Day, Month, Year }
+import time { Date, Day, DayNumber, Month, Year }
 import ../core/day_set { DaySet }
 import ../core/digits { agrees_by_place, digit_at }
 import ../core/plain { has, resembles }
@@ -193,20 +193,51 @@ fn survey(days: DaySet) -> Survey {
       }
     }
 
-    for day in run.first..run.last + 1 {
+    // Each pass takes the days that the run has in one month.
+    var day: Int = run.first
+    while day <= run.last {
+      invariant run.first <= day <= run.last + 1
       invariant every other: Date {
         if has(days, other) and other.day_number() < day {
           years.has(other.year) and occurs[other.month][other.day]
         }
       }
 
+      decreases run.last - day
+
       date = Date.from_day_number(day)
-      occurs[date.month][date.day] = true
+      last = last_in_month(day, run.last)
+      prove every d in date.day..last.day + 1 { has(days, Date { ..date, day: d }) }
+      mark(edit occurs[date.month], date.day, last.day)
       if years.last() != date.year { years.push(date.year) }
+      day = last.day_number() + 1
     }
   }
 
   Survey { years, month_days: marked(occurs) }
+}
+
+// Returns the last day from `first` to `last` that's in the same month as the first.
+fn last_in_month(first: DayNumber, last: DayNumber) -> Date {
+  proved require first <= last
+  spec start = Date.from_day_number(first)
+  claim first <= result.day_number() <= last
+  claim result.year == start.year and result.month == start.month and start.day <= result.day
+  claim every date: Date {
+    (first <= date.day_number() <= result.day_number())
+      == (date.year == start.year
+        and date.month == start.month
+        and start.day <= date.day <= result.day)
+  }
+
+  date = Date.from_day_number(first)
+  min(Date { ..date, day: time.days_in_month(date.year, date.month) }, Date.from_day_number(last))
+}
+
+fn mark(edit occurs: [Bool; 32], first: Day, last: Day) {
+  claim every day in 0..32 { occurs[day] == ((old occurs)[day] or first <= day <= last) }
+
+  for day in first..last + 1 { occurs[day] = true }
 }
 
 // Lists the days of the year that are marked, in order.

@@ -97,13 +97,12 @@ fn is_close_enough(without_fact: DaySet, with_fact: DaySet, possible: DaySet) ->
 fn is_true_of_all(fact: Fact, days: DaySet) -> Bool {
   claim result == fact.holds_of_all(days)
 
-  for run in days.runs {
-    for day in run.first..run.last + 1 {
-      if not fact.holds(Date.from_day_number(day)) { return false }
-    }
-  }
-
-  true
+  if days.is_empty() { return true }
+  first = Date.from_day_number(days.first())
+  last = Date.from_day_number(days.last())
+  kept = days.intersection(days_fitting(first.year, last.year, [fact]))
+  prove if fact.holds_of_all(days) { kept == days } by { day_set.same_dates_same_runs(kept, days) }
+  kept == days
 }
 
 fn days_fitting(first_year: Year, last_year: Year, said: [Fact]) -> DaySet {

@@ -1,3 +1,4 @@
+import time { Day }
 import ../core/account { Account, Weekday, allowed_days }
 
 fn days_of(said: Account, shift: Int = 0) -> DaySet {
@@ -83,4 +84,11 @@ test "one day in twenty is the most that leaving out a fact may let in" {
 
 fn first_days(count: Int) -> DaySet {
   days_of(Account { not_after: Date { year: 0, month: 1, day: 1 }.plus_days(count - 1) })
+}
+
+test "a fact isn't true of a set if even one day breaks it" {
+  january = first_days(31)
+  expect is_true_of_all(:months([1]), january)
+  expect not is_true_of_all(:months([1]), first_days(32))
+  expect not is_true_of_all(:days_of_month(List.filled_by(30, at => Day(at + 2))), january)
 }
