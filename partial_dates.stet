@@ -132,6 +132,10 @@ fn PartialDate.description(self) -> Description {
   // A new date is plain, and so is any that's combined from plain ones.
   claim if is_plain(@days) { result.remark is none }
 
+  // A few stretches of days are described exactly too, and a few days are named.
+  claim if @days.runs.size <= 3 { result.remark is none }
+  claim if @day_count() <= 3 { result.phrases == [:dates(@possible_days())] }
+
   Description.of(@days)
 }
 

@@ -37,7 +37,7 @@ pub fn Description.of(days: DaySet) -> Description {
   }
 
   claim if is_plain(days) or days.runs.size <= 3 { result.remark is none }
-  claim if days.count() <= 3 { result.phrases is [:dates(_)] }
+  claim if days.count() <= 3 { result.phrases == [:dates(days.dates())] }
 
   count = days.count()
   if count <= longest_list { return Description { phrases: [:dates(days.dates())] } }
