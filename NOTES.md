@@ -7,7 +7,17 @@
 - **How long is a season?** It's three whole months here, so northern spring is March to May. A
   source that counts spring up to the June solstice needs bounds in place of a season.
 - **Which winter is "winter 1920"?** A year is always the year of the day itself, so that's January,
-  February or December 1920. The winter of 1920 to 1921 needs bounds.
+  February or December 1920, and it's called certainly earlier than 15 January 1921. The winter of
+  1920 to 1921 needs bounds. The other choice is to let "winter 1920" allow both winters whole.
+- **Should a date with one bound be shiftable?** "No later than 1 June 1850" reaches back to the
+  year 0, so moving it a day earlier fails with `OutsideCalendar` unless it has an outer range. It's
+  also described as "from 1 January 0000", which no source said. The other choice is an open end,
+  which stays open when it's shifted and isn't named in a description.
+- **Should a shifted date remember where it came from?** It doesn't, so ten days after some day in
+  March is "possibly earlier and possibly later" than that day. Only the sets of days are compared.
+- **Is "the 13th of January to September in 1923" clear enough?** It means the 13th of each of those
+  months, but could be read as one stretch from 13 January. Naming each month would be plainer, but
+  longer.
 - **Does the time between two dates have a sign?** Both readings are offered: `days_until` has one,
   and `days_apart` doesn't.
 

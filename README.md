@@ -46,7 +46,8 @@ Give an `Account` the parts that you know, and leave out the rest. A possible da
 - **A season is three whole months.** Northern spring is March to May, and southern spring is
   September to November.
 - **A year is the year of the day itself,** so northern winter in `"1920"` is January, February or
-  December 1920. For the winter of 1920 to 1921, give the season, with bounds in those two summers.
+  December 1920, and so is southern summer. For the winter of 1920 to 1921, give the season, with
+  bounds in those two summers.
 
 ## Using a date
 | Call | What it gives |
@@ -71,9 +72,10 @@ from its possible days, and never rules one out. If its words allow other days t
 
     a day from 19 February to 21 March in the 1920s (only 310 of those 313 days are possible)
 
-Making or describing a date takes time in proportion to the years that it spans. Describing takes
-about 5 ms for a century, and a second for the whole calendar. The other calls take a few
-milliseconds at most, apart from listing millions of days.
+Making or describing a date takes time in proportion to the years that it spans. A date with only
+one bound spans most of the calendar, unless it has an outer range. Describing takes about 3 ms for a
+century. For the whole calendar it takes about 25 ms, or up to 150 ms with a weekday or a day of the
+month. The other calls take a few milliseconds at most, apart from listing millions of days.
 
 ## What's proved
 For every input:
@@ -112,6 +114,7 @@ proved that only those that pass are used.
   days, and compare those with the possible ones.
 - Which of several true wordings is chosen, and how closely an inexact one fits.
 - The words for orders, times and failures.
+- How long it takes to make or describe a date.
 
 The tests also compare the package with a plain model that has a calendar of its own. They draw
 accounts from the whole calendar, and most often from its two ends and from around the years 100,
