@@ -110,5 +110,5 @@ proof fn years_of_a_kind_agree(date: Date, year: Year) {
   claim Date.from_day_number(start_of(year) + day).weekday() == date.weekday()
 
   twin = Date { year, month: date.month, day: date.day }
-  prove twin.day_number() == start_of(year) + day by { cases date.month }
+  prove twin.day_number() == start_of(year) + day
 }

@@ -196,7 +196,6 @@ fn survey(days: DaySet) -> Survey {
     // Each pass takes the days that the run has in one month.
     var day: Int = run.first
     while day <= run.last {
-      invariant run.first <= day <= run.last + 1
       invariant every other: Date {
         if has(days, other) and other.day_number() < day {
           years.has(other.year) and occurs[other.month][other.day]
