@@ -97,6 +97,15 @@ test "days at both ends of a year aren't made to sound like one winter" {
     == "a day from 1 January to 10 January or from 11 December to 31 December in 1921"
 }
 
+test "one day at an end of the year isn't made to sound like a whole year" {
+  december = PartialDate(Account { year: "192?", month: "12" })
+  in_range = PartialDate(Account { earliest_year: 1921, latest_year: 1925 })
+  expect december.plus_days(1).combine(in_range).describe()
+    == "a day on 1 January or from 2 December to 31 December in the years 1921 to 1925"
+  expect december.plus_days(30).combine(in_range).describe()
+    == "a day from 1 January to 30 January or on 31 December in the years 1921 to 1925"
+}
+
 test "a few stretches are listed, where that's shorter or more exact" {
   expect words(Account { earliest_year: 1800, latest_year: 1999, year: "1?23" }, 1)
     == "a day from 2 January 1823 to 1 January 1824 or from 2 January 1923 to 1 January 1924"
