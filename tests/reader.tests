@@ -1,5 +1,6 @@
 // Reads a description as a person would, and finds the model's days that fit it. It shares nothing
-// with the code that writes descriptions, and panics at a word that it doesn't know.
+// with the code that writes descriptions, and panics at a word that it doesn't know or a range that
+// it could take in two ways.
 import ./calendar { Day }
 import ./model
 
@@ -11,9 +12,23 @@ const months: List<Text> =
 pub fn days_fitting(description: Str) -> List<Int> {
   plain = description.replace(",", "")
   words = plain.words().list()
+  if has_range_to_itself(words) { panic("a range ends where it begins: {description}") }
   var fitting = days_of_years_named(words), at = 0
   while at < words.size { at += read_phrase(words[at..], edit fitting) }
   fitting.map(day => day.position)
+}
+
+// "From 1 January to 1 January" may be one day or a whole year, and "the 3rd to the 3rd" and "March
+// to March" are as unclear. An end of a range has up to three words.
+fn has_range_to_itself(words: [Str]) -> Bool {
+  for at, word in words {
+    if word != "to" { continue }
+    for size in 1..=3 {
+      if words[..at].last_items(size) == words[at + 1..].first_items(size) { return true }
+    }
+  }
+
+  false
 }
 
 // Each phrase that names a year has both a start and an end, so no other years need to be searched.
