@@ -53,7 +53,7 @@ fn read_phrase(words: [Str], edit fitting: List<Day>) -> Int {
     ["a", "day", ..] => 2
     ["a", weekday, ..] => keep(edit fitting, 2, day => day.weekday.name == weekday.lower_ascii())
     ["on", "the", ..] => 1
-    ["on", ..] | ["from", _, _, _, "to", ..] if not is_year(words[1]) and words[1] != "the" => {
+    ["on" | "from", _, month, year, ..] if month_of(month) is not none and is_year(year) => {
       stretches = read_stretches(words)
       keep(edit fitting, words.size, day => stretches.any(((from, to)) => from <= key(day) <= to))
     }
@@ -80,9 +80,10 @@ fn read_phrase(words: [Str], edit fitting: List<Day>) -> Int {
     }
     ["from", from, "to", to, ..] =>
       keep(edit fitting, 4, day => year_of(from) <= day.year <= year_of(to))
-    ["from", _, _, "to", _, _, "or", "from", ..] =>
-      keep(edit fitting, 13, day => is_within(words, day) or is_within(words[7..], day))
-    ["from", _, _, "to", ..] => keep(edit fitting, 6, day => is_within(words, day))
+    ["on", ..] | ["from", _, _, "to", ..] => {
+      (parts, size) = read_parts_of_year(words)
+      keep(edit fitting, size, day => parts.any(((from, to)) => from <= key(day) % 10_000 <= to))
+    }
     ["no", "earlier", "than", _, _, _, "and", "no", "later", "than", ..] => {
       (first, last) = (date_of(words[3..]), date_of(words[10..]))
       keep(edit fitting, 13, day => first <= key(day) <= last)
@@ -134,9 +135,17 @@ fn read_stretches(words: [Str]) -> List<(Int, Int)> {
   stretches
 }
 
-// The words begin as in "from 11 March to 10 April".
-fn is_within(words: [Str], day: Day) -> Bool {
-  month_day_of(words[1..]) <= day.month * 100 + day.day <= month_day_of(words[4..])
+// Reads alternatives such as "on 1 January or from 11 March to 10 April", and also returns their
+// length in words.
+fn read_parts_of_year(words: [Str]) -> (List<(Int, Int)>, Int) {
+  var parts = List<(Int, Int)>(), at = 0
+  loop {
+    size = if words[at] == "on" { 3 } else { 6 }
+    parts.push((month_day_of(words[at + 1..]), month_day_of(words[at + size - 2..])))
+    at += size
+    if words[at..] is not ["or", ..] { return (parts, at) }
+    at += 1
+  }
 }
 
 // Dates are compared as numbers, such as 19230313.

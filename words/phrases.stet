@@ -92,6 +92,7 @@ fn stretch_words(stretch: (Date, Date)) -> Text {
 
 fn part_of_year_words(part: (MonthDay, MonthDay)) -> Text {
   (from, to) = part
+  if from == to { return "on {from.1} {month_name(from.0)}" }
   "from {from.1} {month_name(from.0)} to {to.1} {month_name(to.0)}"
 }
 

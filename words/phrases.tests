@@ -22,6 +22,7 @@ test "each phrase is spelled as it's meant" {
       :parts_of_year([((1, 1), (2, 29)), ((12, 11), (12, 31))]),
       " from 1 January to 29 February or from 11 December to 31 December",
     ),
+    (:parts_of_year([((1, 1), (1, 1)), ((12, 31), (12, 31))]), " on 1 January or on 31 December"),
     (:year(23), " 0023"),
     (:in_year(23), " in 0023"),
     (:in_decade(20), " in the 0020s"),
