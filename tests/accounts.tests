@@ -36,9 +36,57 @@ test "a season is three months, which depend on the hemisphere" {
     == "1923-09-01 1923-10-01 1923-11-01"
 }
 
-test "the winter days of a year are at both its ends" {
-  expect listed(PartialDate(Account { year: "1920", season: :winter, day: "01" }))
-    == "1920-01-01 1920-02-01 1920-12-01"
+fn extent(said: Account) -> Text {
+  date = PartialDate(said)
+  "{date.day_count()} days, {date.earliest()} to {date.latest()}"
+}
+
+test "a year allows both of its winters, whole" {
+  winter = Account { year: "1920", season: :winter }
+  expect extent(winter) == "181 days, 1919-12-01 to 1921-02-28"
+
+  letter = PartialDate(Account { year: "1921", month: "01", day: "15" })
+  expect "{PartialDate(winter).compared_with(letter)}" == "possibly earlier and possibly later"
+  expect PartialDate(winter).combine(letter) == letter
+}
+
+test "in the south, it's summer that runs across New Year" {
+  south = Account { year: "1920", hemisphere: :southern }
+  expect PartialDate(Account { ..south, season: :summer })
+    == PartialDate(Account { year: "1920", season: :winter })
+  expect extent(Account { ..south, season: :winter }) == "92 days, 1920-06-01 to 1920-08-31"
+}
+
+test "with a digit of the month, a winter day's year is its own" {
+  winter = Account { year: "1920", season: :winter }
+  expect extent(Account { ..winter, month: each("01", "1") }) == "31 days, 1920-01-01 to 1920-01-31"
+  expect extent(Account { ..winter, month: "?2" }) == "60 days, 1920-02-01 to 1920-12-31"
+}
+
+test "the other parts of an account apply to a winter day itself" {
+  winter = Account { year: "1920", season: :winter }
+  expect extent(Account { ..winter, earliest_year: 1920 }) == "150 days, 1920-01-01 to 1921-02-28"
+  expect extent(Account { ..winter, latest_year: 1919 }) == "31 days, 1919-12-01 to 1919-12-31"
+  expect extent(Account { ..winter, not_before: on("1921-02-01") })
+    == "28 days, 1921-02-01 to 1921-02-28"
+  expect listed(PartialDate(Account { ..winter, day: "01" }))
+    == "1919-12-01 1920-01-01 1920-02-01 1920-12-01 1921-01-01 1921-02-01"
+  expect listed(PartialDate(Account { ..winter, day: "01", weekday: :saturday })) == "1921-01-01"
+}
+
+test "a year with missing digits allows each winter that touches it" {
+  expect extent(Account { year: "192?", season: :winter }) == "993 days, 1919-12-01 to 1930-02-28"
+  expect extent(Account { year: "19?5", season: :winter }) == "1805 days, 1904-12-01 to 1996-02-29"
+}
+
+test "winters stop at the calendar's ends" {
+  expect extent(Account { year: "0000", season: :winter }) == "150 days, 0000-01-01 to 0001-02-28"
+  expect extent(Account { year: "9999", season: :winter }) == "121 days, 9998-12-01 to 9999-12-31"
+
+  // There's no year -1 or 10000 for these digits to fit.
+  expect PartialDate(Account { year: "???1", season: :winter }).earliest() == on("0000-12-01")
+  expect PartialDate(Account { year: "???9", season: :winter }).earliest() == on("0008-12-01")
+  expect PartialDate(Account { year: "???0", season: :winter }).latest() == on("9991-02-28")
 }
 
 test "bounds pick out the winter that spans two years" {

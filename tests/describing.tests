@@ -55,6 +55,10 @@ test "months and seasons" {
   expect words(Account { year: "192?", month: "03" }) == "a day in March in the 1920s"
   expect words(Account { year: "1923", month: "0?" }) == "a day in January to September in 1923"
   expect words(Account { year: "1920", season: :winter })
+    == "a day from 1 December 1919 to 29 February 1920 or from 1 December 1920 to 28 February 1921"
+  expect words(Account { year: "192?", season: :winter })
+    == "a day in January, February or December, no earlier than 1 December 1919 and no later than 28 February 1930"
+  expect words(Account { earliest_year: 1920, latest_year: 1920, season: :winter })
     == "a day in January, February or December in 1920"
 }
 
