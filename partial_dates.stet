@@ -66,6 +66,17 @@ pub fn PartialDate.new(said: Account) -> PartialDate fails BadDigits | Contradic
     every day: Date { result.could_be(day) == said.allows(day) }
   }
 
+  // A year never cuts a season in two, unless a digit of the month is given.
+  claim if succeeds and said.season is not none and said.month == "??" {
+    every day: Date {
+      every other: Date {
+        if result.could_be(day) and account.are_in_one_season(day, other) {
+          result.could_be(other) == said.other_parts_allow(other)
+        }
+      }
+    }
+  }
+
   claim if succeeds { is_plain(result.days) }
 
   days = account.allowed_days(said)

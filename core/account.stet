@@ -66,8 +66,27 @@ BadDigits is Shown {
 
 // What it means for an account to allow a day. The claims are written in terms of this.
 pub spec fn Account.allows(self, date: Date) -> Bool {
+  @year_allows(date) and @other_parts_allow(date)
+}
+
+spec fn Account.year_allows(self, date: Date) -> Bool {
+  other_year = if date.month == 12 { date.year + 1 } else { date.year - 1 }
+  could_spell(@year.bytes, date.year)
+    or (@may_name_either_year()
+      and 0 <= other_year <= 9999
+      and could_spell(@year.bytes, other_year))
+}
+
+// Whether the season runs across New Year, and no digit of the month is given.
+spec fn Account.may_name_either_year(self) -> Bool {
+  @month == "??"
+    and @season is some(season)
+    and is_in_season(12, season, @hemisphere)
+    and is_in_season(1, season, @hemisphere)
+}
+
+pub spec fn Account.other_parts_allow(self, date: Date) -> Bool {
   @earliest_year <= date.year <= @latest_year
-    and could_spell(@year.bytes, date.year)
     and could_spell(@month.bytes, date.month)
     and could_spell(@day.bytes, date.day)
     and (if @weekday is some(weekday) { date.weekday() == Int(weekday) + 1 })
@@ -80,6 +99,12 @@ pub spec fn Account.allows(self, date: Date) -> Bool {
 spec fn is_in_season(month: Int, season: Season, hemisphere: Hemisphere) -> Bool {
   spring_begins = if hemisphere is :northern { 3 } else { 9 }
   (month + 12 - spring_begins) % 12 / 3 == Int(season)
+}
+
+// Whether two days lie in the same three months of a season, such as December 1919 to February
+// 1920.
+pub spec fn are_in_one_season(a: Date, b: Date) -> Bool {
+  (a.year * 12 + a.month) / 3 == (b.year * 12 + b.month) / 3
 }
 
 pub spec fn Account.is_well_formed(self) -> Bool {

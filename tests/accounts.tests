@@ -1,4 +1,4 @@
-import partial_dates { Account, BadDigits, Contradiction, PartialDate }
+import partial_dates { Account, BadDigits, Contradiction, Hemisphere, PartialDate }
 import ./calendar
 import ./helpers { listed, on }
 import ./model { Memory }
@@ -157,4 +157,12 @@ test "an account allows the same days as in the model" (memory: Memory) {
   expect date.possible_days() == calendar.dates_at(days)
   expect date.day_count() == days.size
   expect date.could_be(calendar.date_at(model.truth_of(memory)))
+}
+
+test "a season across New Year has the same days as in the model" (
+  memory: Memory,
+  hemisphere: Hemisphere,
+) {
+  (date, days) = model.both_of(model.new_year_account_of(memory, hemisphere))
+  expect date.possible_days() == calendar.dates_at(days)
 }

@@ -89,6 +89,13 @@ pub fn wide_account_of(wide: WideMemory, truth: Int) -> Account {
   }
 }
 
+// An account of a day in January that gives its season and no month. Few memories do by chance.
+pub fn new_year_account_of(memory: Memory, hemisphere: Hemisphere) -> Account {
+  day = day_at(truth_of(memory))
+  vague = Memory { ..memory, hides_month: true, knows_season_in: hemisphere }
+  account_of(vague, year_starts[day.year] + day.day - 1)
+}
+
 // Returns the package's date for a memory, and the model's.
 pub fn both(memory: Memory) -> (PartialDate, List<Int>) {
   both_of(account_of(memory, truth_of(memory)))
@@ -96,11 +103,15 @@ pub fn both(memory: Memory) -> (PartialDate, List<Int>) {
 
 // The same for an account, whose month and day have to be written with two places.
 pub fn both_of(account: Account) -> (PartialDate, List<Int>) {
-  digits = "{account.year}{account.month}{account.day}"
+  digits = "????{account.month}{account.day}"
   var positions = List<Int>()
   for year in account.earliest_year..=account.latest_year {
-    if not matches(account.year, year.zero_pad(4)) { continue }
+    named = [year - 1, year, year + 1].filter(
+      near => 0 <= near <= 9999 and matches(account.year, near.zero_pad(4))
+    )
+    if named.is_empty() { continue }
     for day in calendar.days_of(year) {
+      if not years_of(day, account).any(its => named.has(its)) { continue }
       if account.weekday is some(weekday) and weekday != day.weekday { continue }
       if account.season is some(season) and season != season_of(day, account.hemisphere) {
         continue
@@ -117,6 +128,16 @@ pub fn both_of(account: Account) -> (PartialDate, List<Int>) {
   }
 
   (PartialDate(account), positions)
+}
+
+// The years that an account could give for a day of its season.
+fn years_of(day: Day, account: Account) -> List<Int> {
+  if account.season is none or account.month != "??" { return [day.year] }
+  match day.month {
+    12 => [day.year, day.year + 1]
+    1 | 2 => [day.year - 1, day.year]
+    else => [day.year]
+  }
 }
 
 pub type NearShift = Int where -1000 <= it <= 1000
