@@ -6,9 +6,6 @@
   otherwise contradict it, or select the wrong days.
 - **How long is a season?** It's three whole months here, so northern spring is March to May. A
   source that counts spring up to the June solstice needs bounds in place of a season.
-- **Which winter is "winter 1920"?** A year is always the year of the day itself, so that's January,
-  February or December 1920, and it's called certainly earlier than 15 January 1921. The winter of
-  1920 to 1921 needs bounds. The other choice is to let "winter 1920" allow both winters whole.
 - **Should a date with one bound be shiftable?** "No later than 1 June 1850" reaches back to the
   year 0, so moving it a day earlier fails with `OutsideCalendar` unless it has an outer range. It's
   also described as "from 1 January 0000", which no source said. The other choice is an open end,
@@ -22,7 +19,8 @@
   and `days_apart` doesn't.
 
 ## Rules that must always hold
-1. A date's possible days are exactly the real days that fit all that I said about it.
+1. A date's possible days are exactly the real days that fit all that I said about it. A year never
+   cuts a season in two, unless I gave a digit of the month.
 2. Combining two accounts keeps exactly the days that both allow, and reports a contradiction if,
    and only if, none remain.
 3. Shifting a date moves every possible day by that many days. It never loses a day or adds one.
@@ -35,7 +33,7 @@
 ## Other rules that a user would notice
 - A description names months and never a season, since readers take seasons in different ways.
 - The description of an account, or of several that were combined, allows exactly its possible days
-  if nothing was shifted.
+  if nothing was shifted. README.md gives the one exception.
 - Up to three possible days are named one by one. Up to three stretches of days are too, where
   that's shorter or more exact than a pattern.
 - A description that can't be exact leaves out a clause that rules out no more than one day in twenty.

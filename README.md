@@ -45,9 +45,11 @@ Give an `Account` the parts that you know, and leave out the rest. A possible da
 - **The calendar is Gregorian,** from the year 0 to 9999. Convert an Old Style date first.
 - **A season is three whole months.** Northern spring is March to May, and southern spring is
   September to November.
-- **A year is the year of the day itself,** so northern winter in `"1920"` is January, February or
-  December 1920, and so is southern summer. For the winter of 1920 to 1921, give the season, with
-  bounds in those two summers.
+- **A year allows both of its winters, whole.** If the season runs across New Year (northern winter
+  or southern summer), and the month is left out or `"??"`, `year` may be either of the season's two
+  years. So winter in `"1920"` is December 1919 to February 1920, or December 1920 to February 1921.
+  Add a bound to choose one. With any digit of the month, `year` is the day's own. The outer range and
+  all the other parts always apply to the day itself.
 
 ## Using a date
 | Call | What it gives |
@@ -72,6 +74,12 @@ from its possible days, and never rules one out. If its words allow other days t
 
     a day from 19 February to 21 March in the 1920s (only 310 of those 313 days are possible)
 
+A date that was made from accounts and never shifted is described exactly, with one exception. That's
+an account of a season across New Year, with no digit of the month, whose year has a `?` before a
+known digit. It may carry the remark, and so may what's combined from it. Winter in `"19?5"` is:
+
+    a day in January, February or December in the years 1904 to 1996 (only 1,805 of those 8,394 days are possible)
+
 Making or describing a date takes time in proportion to the years that it spans. A date with only
 one bound spans most of the calendar, unless it has an outer range. Describing takes about 3 ms for a
 century. For the whole calendar it takes about 25 ms, or up to 150 ms with a weekday or a day of the
@@ -81,6 +89,8 @@ month. The other calls take a few milliseconds at most, apart from listing milli
 For every input:
 - A new date's possible days are exactly those that fit every part of its account. It's refused only
   if its digits are badly written or no day fits, and `BadDigits` quotes a part that's at fault.
+- If an account gives a season and no digit of the month, its `year` never cuts that season in two.
+  Once a day is possible, only the other parts can rule out another day of the same three months.
 - Combining keeps exactly the days that both dates allow, and fails exactly when there are none.
 - A shift moves every possible day and adds none. It fails exactly when one would leave the calendar.
 - A date is called certainly earlier exactly when all its days come before all of the other's. The
@@ -97,8 +107,10 @@ the remark "only N of those M days are possible". For every date:
 - Each possible day fits all the phrases, whether they give a pattern or name days outright.
 - It has the remark exactly when some other day fits them too. N is then the number of possible days,
   and M is the number of days that fit.
-- It has no remark if the date was made from any number of accounts and never shifted, or if its days
-  lie in three stretches or fewer. Three days or fewer are named one by one.
+- It has no remark if the date was made from any number of accounts and never shifted, apart from
+  the exception above for those like winter in `"19?5"`.
+- It has no remark if its days lie in three stretches or fewer. Three days or fewer are named one by
+  one.
 
 ### Where the proofs stop
 - **At the phrases, and not their letters.** `Phrase.allows` in words/phrases.stet says which days

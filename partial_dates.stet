@@ -77,7 +77,7 @@ pub fn PartialDate.new(said: Account) -> PartialDate fails BadDigits | Contradic
     }
   }
 
-  claim if succeeds { is_plain(result.days) }
+  claim if succeeds and not said.has_scattered_seasons() { is_plain(result.days) }
 
   days = account.allowed_days(said)
   proof plain.account_is_plain(said, days)
@@ -140,7 +140,7 @@ fn PartialDate.description(self) -> Description {
     remark.possible == @day_count() and remark.allowed == result.days_allowed()
   }
 
-  // A new date is plain, and so is any that's combined from plain ones.
+  // A new date is plain unless its seasons are scattered, and so is any combined from plain ones.
   claim if is_plain(@days) { result.remark is none }
 
   // A few stretches of days are described exactly too, and a few days are named.

@@ -18,8 +18,8 @@ pub data Account {
 
   weekday: Weekday? = none,
 
-  // A season doesn't change what `year` means, so winter in "1920" is January, February or December
-  // of 1920.
+  // If the season runs across New Year, and no digit of the month is given, `year` may be either of
+  // its two years. So winter in "1920" is the whole of both the winters that touch 1920.
   season: Season? = none,
   hemisphere: Hemisphere = :northern,
 
@@ -69,7 +69,7 @@ pub spec fn Account.allows(self, date: Date) -> Bool {
   @year_allows(date) and @other_parts_allow(date)
 }
 
-spec fn Account.year_allows(self, date: Date) -> Bool {
+pub spec fn Account.year_allows(self, date: Date) -> Bool {
   other_year = if date.month == 12 { date.year + 1 } else { date.year - 1 }
   could_spell(@year.bytes, date.year)
     or (@may_name_either_year()
@@ -78,11 +78,17 @@ spec fn Account.year_allows(self, date: Date) -> Bool {
 }
 
 // Whether the season runs across New Year, and no digit of the month is given.
-spec fn Account.may_name_either_year(self) -> Bool {
+pub spec fn Account.may_name_either_year(self) -> Bool {
   @month == "??"
     and @season is some(season)
     and is_in_season(12, season, @hemisphere)
     and is_in_season(1, season, @hemisphere)
+}
+
+// Whether it gives a season across New Year, and a year with a ? before a known digit. The years of
+// its days, such as 1904 to 1906 and 1914 to 1916, then needn't be a range or have one form.
+pub spec fn Account.has_scattered_seasons(self) -> Bool {
+  @may_name_either_year() and digits.has_hole(@year.bytes)
 }
 
 pub spec fn Account.other_parts_allow(self, date: Date) -> Bool {
@@ -139,18 +145,27 @@ pub fn allowed_days(account: Account) -> DaySet fails BadDigits {
   month = read_digits(:month, account.month)
   day = read_digits(:day, account.day)
 
-  (least_year, greatest_year) = digits.extremes(year)
-  first = Date { year: max(account.earliest_year, least_year), month: 1, day: 1 }
-  last = Date { year: min(account.latest_year, greatest_year), month: 12, day: 31 }
+  // Such a season reaches into the years on either side of one that fits.
+  spans_new_year = account.month == "??" and account.season == season_of(12, account.hemisphere)
+  reach = if spans_new_year { 1 } else { 0 }
 
-  calendar.days_where(
+  (least_year, greatest_year) = digits.extremes(year)
+  first = Date { year: max(account.earliest_year, least_year - reach), month: 1, day: 1 }
+  last = Date { year: min(account.latest_year, greatest_year + reach), month: 12, day: 31 }
+
+  days = calendar.days_where(
     max(first, account.not_before else first),
     min(last, account.not_after else last),
-    number => digits.fits(year, number),
+    number => spans_new_year or digits.fits(year, number),
     date => digits.fits(month, date.month)
       and digits.fits(day, date.day)
       and (account.weekday is none or account.weekday?.number == date.weekday())
       and (account.season is none or account.season == season_of(date.month, account.hemisphere)),
+  )
+
+  if not spans_new_year { return days }
+  days.intersection(
+    calendar.new_year_seasons(first.year, last.year, number => digits.fits(year, number))
   )
 }
 

@@ -1,6 +1,6 @@
 // Finds the days of the calendar that pass a test.
 
-import time { Date, DayNumber, Year }
+import time { Date, DayNumber, Month, Year }
 import ./day_set { DaySet, Run }
 
 // Returns the days from `first` to `last` that pass both tests. `keeps` may only go by a date's
@@ -39,6 +39,62 @@ pub fn days_where(
   }
 
   found
+}
+
+// Returns the days of these years that lie in a season from December to February, either of whose
+// two years passes the test.
+pub fn new_year_seasons(
+  first_year: Year,
+  last_year: Year,
+  keeps_year: pure fn(Year) -> Bool,
+) -> DaySet {
+  claim every date: Date {
+    result.includes(date.day_number())
+      == (first_year <= date.year <= last_year and is_in_kept_season(date, keeps_year))
+  }
+
+  var found = DaySet.empty()
+  for year in first_year..last_year + 1 {
+    invariant every date: Date {
+      found.includes(date.day_number())
+        == (first_year <= date.year < year and is_in_kept_season(date, keeps_year))
+    }
+
+    prove every day: DayNumber {
+      if found.includes(day) { day < start_of(year) }
+    } by {
+      time.date_round_trip_from_day(day)
+    }
+
+    is_kept = keeps_year(year)
+    if is_kept or (year > 0 and keeps_year(year - 1)) { found.append(whole_months(year, 1, 2)) }
+    if is_kept or (year < 9999 and keeps_year(year + 1)) {
+      found.append(whole_months(year, 12, 12))
+    }
+  }
+
+  found
+}
+
+spec fn is_in_kept_season(date: Date, keeps_year: fn(Year) -> Bool) -> Bool {
+  match date.month {
+    1 | 2 => keeps_year(date.year) or (date.year > 0 and keeps_year(date.year - 1))
+    12 => keeps_year(date.year) or (date.year < 9999 and keeps_year(date.year + 1))
+    else => false
+  }
+}
+
+fn whole_months(year: Year, first: Month, last: Month) -> Run {
+  proved require first <= last
+  claim every date: Date {
+    (result.first <= date.day_number() <= result.last)
+      == (date.year == year and first <= date.month <= last)
+  }
+
+  Run {
+    first: Date { year, month: first, day: 1 }.day_number(),
+    last: Date { year, month: last, day: time.days_in_month(year, last) }.day_number(),
+  }
 }
 
 spec fn ignores_the_year(keeps: fn(Date) -> Bool) -> Bool {

@@ -1,5 +1,6 @@
-// Sets of days that can be told by their parts, as those of accounts can until they're shifted.
-// This is only for proofs. It links what an account says to what a description is able to say.
+// Sets of days that can be told by their parts, as those of most accounts can until they're
+// shifted. This is only for proofs. It links what an account says to what a description is able to
+// say.
 
 import time { Date }
 import ./account { Account }
@@ -50,22 +51,56 @@ pub spec fn has(days: DaySet, date: Date) -> Bool { days.includes(date.day_numbe
 pub proof fn account_is_plain(said: Account, days: DaySet) {
   require said.is_well_formed()
   require every date: Date { has(days, date) == said.allows(date) }
-  claim is_plain(days)
+  claim said.has_scattered_seasons() or is_plain(days)
 
+  if said.has_scattered_seasons() { return }
   prove every date: Date {
     if resembles(date, days) { has(days, date) }
   } by {
-    prove every other: Date {
-      if has(days, other) { digits.agrees_by_place(said.year.bytes, other.year) }
+    prove said.other_parts_allow(date)
+    if said.may_name_either_year() {
+      prove every a: Date {
+        every b: Date {
+          if has(days, a) and has(days, b) and a <= date <= b { said.year_allows(date) }
+        }
+      } by {
+        seasons_between_fit(said, a, date, b)
+      }
+    } else {
+      prove every other: Date {
+        if has(days, other) { digits.agrees_by_place(said.year.bytes, other.year) }
+      }
+
+      prove every place in 0..4 {
+        said.year.bytes[place] == '?' or said.year.bytes[place] == '0' + digit_at(date.year, place)
+      } by {
+        prove has_like_digit(date, days, place)
+      }
+
+      digits.year_by_place(said.year.bytes, date.year)
     }
 
-    prove every place in 0..4 {
-      said.year.bytes[place] == '?' or said.year.bytes[place] == '0' + digit_at(date.year, place)
-    } by {
-      prove has_like_digit(date, days, place)
-    }
+    prove said.year_allows(date)
+  }
+}
 
-    digits.year_by_place(said.year.bytes, date.year)
+// Consecutive years touch consecutive seasons, so bounds can say all that the year does.
+proof fn seasons_between_fit(said: Account, first: Date, date: Date, last: Date) {
+  require said.is_well_formed() and said.may_name_either_year() and not said.has_scattered_seasons()
+  require said.allows(first) and said.allows(last) and said.other_parts_allow(date)
+  require first <= date <= last
+  claim said.year_allows(date)
+
+  prove every a in 0..10_000 {
+    every b in 0..10_000 {
+      every year in a..b + 1 {
+        if could_spell(said.year.bytes, a) and could_spell(said.year.bytes, b) {
+          could_spell(said.year.bytes, year)
+        }
+      }
+    }
+  } by {
+    digits.years_between_fit(said.year.bytes, a, year, b)
   }
 }
 

@@ -1,4 +1,4 @@
-import partial_dates { Account, PartialDate }
+import partial_dates { Account, Hemisphere, PartialDate }
 import ./helpers { between, on }
 import ./model { Memory, Shift, WideMemory }
 import ./reader
@@ -138,6 +138,9 @@ test "words that allow more than the possible days say so" {
   expect words(Account { year: "19?5" }, 10)
     == "a day in the years 1905 to 1996 (only 3,650 of those 33,603 days are possible)"
 
+  expect words(Account { year: "19?5", season: :winter })
+    == "a day in January, February or December in the years 1904 to 1996 (only 1,805 of those 8,394 days are possible)"
+
   // 19 February is possible in a common year, but not in the three leap years.
   expect words(Account { year: "192?", month: "03" }, -10)
     == "a day from 19 February to 21 March in the 1920s (only 310 of those 313 days are possible)"
@@ -172,9 +175,33 @@ fn expect_honest(date: PartialDate, possible: [Int]) {
   }
 }
 
+// A date that's made from accounts is described exactly, unless one of them is like winter in
+// "19?5".
+fn expect_as_promised(date: PartialDate, possible: [Int], accounts: [Account]) {
+  if accounts.any(may_have_remark) {
+    expect_honest(date, possible)
+  } else {
+    expect reader.days_fitting(date.describe()) == possible
+  }
+}
+
+fn may_have_remark(said: Account) -> Bool {
+  (said.season, said.hemisphere) is (some(:winter), :northern) | (some(:summer), :southern)
+    and said.month == "??"
+    and said.year.cut('?').1 is some(rest)
+    and rest.bytes.any(c => c != '?')
+}
+
 test "the description of an account allows exactly its days" (memory: Memory) {
-  (date, days) = model.both(memory)
-  expect reader.days_fitting(date.describe()) == days
+  said = model.account_of(memory, model.truth_of(memory))
+  (date, days) = model.both_of(said)
+  expect_as_promised(date, days, [said])
+}
+
+test "a season across New Year is described as promised" (memory: Memory, hemisphere: Hemisphere) {
+  said = model.new_year_account_of(memory, hemisphere)
+  (date, days) = model.both_of(said)
+  expect_as_promised(date, days, [said])
 }
 
 // Both accounts are of one day, so they never contradict each other.
@@ -182,8 +209,7 @@ fn expect_exact_together(a: Account, b: Account) {
   (first, first_days) = model.both_of(a)
   (second, second_days) = model.both_of(b)
   allowed = Set.of(second_days)
-  expect reader.days_fitting(first.combine(second).describe())
-    == first_days.filter(day => allowed.has(day))
+  expect_as_promised(first.combine(second), first_days.filter(day => allowed.has(day)), [a, b])
 }
 
 test "the description of two combined accounts allows exactly their days" (a: Memory, b: Memory) {
@@ -220,8 +246,9 @@ test "an account that spans centuries is described exactly, and honestly once it
   wide: WideMemory,
   drawn: Shift,
 ) {
-  (date, days) = model.both_of(model.wide_account_of(wide, model.truth_of(wide.memory)))
-  expect reader.days_fitting(date.describe()) == days
+  said = model.wide_account_of(wide, model.truth_of(wide.memory))
+  (date, days) = model.both_of(said)
+  expect_as_promised(date, days, [said])
 
   shift = model.shift_within_calendar(model.days_of_shift(drawn, wide.memory), days)
   expect_honest(date.plus_days(shift), days.map(day => day + shift))
@@ -229,14 +256,14 @@ test "an account that spans centuries is described exactly, and honestly once it
 
 test "missing digits may span the whole calendar" {
   set_time_limit(120s)
-  (date, days) = model.both_of(
-    each(
-      Account { year: "??00", month: "02", day: "29" },
-      Account { year: "?923", season: :winter },
-    )
+  said = each(
+    Account { year: "??00", month: "02", day: "29" },
+    Account { year: "?923", season: :winter },
+    Account { year: "?923", season: :winter, month: "?2" },
   )
 
-  expect reader.days_fitting(date.describe()) == days
+  (date, days) = model.both_of(said)
+  expect_as_promised(date, days, [said])
   expect_honest(date.plus_days(1), days.map(day => day + 1))
 }
 
