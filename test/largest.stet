@@ -8,7 +8,7 @@ fn check(holds: Bool, what: Str) {
 fn main() {
   any_day = PartialDate(Account {})
   check(any_day.possible_days().size == 3_652_425, "the list of days")
-  check(any_day.describe() == "a day in the years 0000 to 9999", "the description of any day")
+  check(any_day.describe() == "a day in any year", "the description of any day")
 
   // The calendar runs from a Saturday to a Friday, so there's room to move Fridays back.
   fridays = PartialDate(Account { weekday: :friday })
@@ -19,10 +19,7 @@ fn main() {
   check(thursdays.compared_with(fridays) == :unknown, "comparing")
   check(thursdays.days_until(fridays).greatest == 3_652_419, "the greatest time")
   check(thursdays.days_apart(fridays).least == 1, "the least time")
-  check(
-    thursdays.describe() == "a Thursday in the years 0000 to 9999",
-    "the description of Thursdays",
-  )
+  check(thursdays.describe() == "a Thursday in any year", "the description of Thursdays")
 
   // 19 February isn't possible in any of the 2,424 leap years.
   marches = PartialDate(Account { earliest_year: 1, latest_year: 9998, month: "03" })

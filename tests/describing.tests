@@ -25,15 +25,53 @@ test "years" {
 
 test "years at the calendar's ends, and before 1000" {
   expect words(Account { year: "0000" }) == "a day in 0000"
-  expect words(Account { year: "000?" }) == "a day in the years 0000 to 0009"
+  expect words(Account { year: "000?" }) == "a day in 0009 or earlier"
   expect words(Account { year: "002?", month: "03" }) == "a day in March in the 0020s"
   expect words(Account { year: "0?23", month: "03" })
     == "a day in March in a year of the form 0?23 from 0023 to 0923"
-  expect words(Account { year: "999?" }) == "a day in the 9990s"
+  expect words(Account { year: "999?" }) == "a day in 9990 or later"
   expect words(Account { not_before: on("9999-12-29") })
     == "29 December 9999, 30 December 9999 or 31 December 9999"
-  expect words(Account { not_after: on("0000-01-04") })
-    == "a day from 1 January 0000 to 4 January 0000"
+  expect words(Account { not_after: on("0000-01-04") }) == "a day no later than 4 January 0000"
+}
+
+test "a range of dates leaves out a limit that's only the calendar's" {
+  expect words(Account { not_after: on("1850-06-01") }) == "a day no later than 1 June 1850"
+  expect words(Account { not_before: on("1850-06-01") }) == "a day no earlier than 1 June 1850"
+  expect words(Account { month: "03", not_after: on("1850-03-10") })
+    == "a day in March, no later than 10 March 1850"
+  expect words(Account { month: "03", not_before: on("1850-03-10") })
+    == "a day in March, no earlier than 10 March 1850"
+  expect words(Account { weekday: :tuesday, not_after: on("1850-06-01") })
+    == "a Tuesday no later than 28 May 1850"
+}
+
+test "a range of years leaves out a limit that's only the calendar's" {
+  expect words(Account { earliest_year: 1850 }) == "a day in 1850 or later"
+  expect words(Account { latest_year: 1850 }) == "a day in 1850 or earlier"
+  expect words(Account { month: "03" }) == "a day in March in any year"
+  expect words(Account {}) == "a day in any year"
+}
+
+test "a limit in the calendar's first or last year stays if it rules out a day" {
+  expect words(Account { not_after: on("1850-06-01") }, 10)
+    == "a day from 11 January 0000 to 11 June 1850"
+  expect words(Account { not_before: on("1850-06-01") }, -1)
+    == "a day from 31 May 1850 to 30 December 9999"
+  expect words(Account { not_before: on("0000-01-02") }) == "a day no earlier than 2 January 0000"
+  expect words(Account { month: "03", not_after: on("9999-03-30") })
+    == "a day in March, no later than 30 March 9999"
+}
+
+test "a single year, a year's form and a list all keep their limits" {
+  expect words(Account { year: "9999" }) == "a day in 9999"
+  expect words(Account { not_after: on("0000-06-01") }) == "a day from 1 January to 1 June in 0000"
+  expect words(Account { year: "???0" }) == "a day in a year of the form ???0 from 0000 to 9990"
+  expect words(Account { year: "???9", not_before: on("1859-06-01") })
+    == "a day in a year of the form ???9, no earlier than 1 June 1859 and no later than 31 December 9999"
+  expect words(Account { not_after: on("0000-01-02") }) == "1 January 0000 or 2 January 0000"
+  expect words(Account { year: "0000", season: :winter })
+    == "a day from 1 January 0000 to 29 February 0000 or from 1 December 0000 to 28 February 0001"
 }
 
 test "2000 has a 29 February, and 1900 doesn't" {

@@ -28,7 +28,9 @@ test "a shift is refused if one possible day would leave the calendar" {
 }
 
 test "a refused shift says why" {
-  expect "{OutsideCalendar {}}" == "a possible day would fall outside the years 0 to 9999"
+  expect PartialDate(Account { not_after: on("1850-06-01") }).plus_days(-1) fails OutsideCalendar {}
+  expect "{OutsideCalendar {}}"
+    == "a possible day would fall outside the years 0 to 9999; give the date a narrower outer range of years"
 }
 
 test "shifting agrees with the model, and can be undone" (memory: Memory, shift: Shift) {
