@@ -12,6 +12,7 @@ import ./core/day_set { DaySet }
 import ./core/plain { is_plain }
 import ./core/spans
 import ./words/english { Description }
+import ./words/limits { has_no_idle_limit }
 import ./words/phrases { all_allow }
 
 pub type Days = spans.Days
@@ -146,6 +147,9 @@ fn PartialDate.description(self) -> Description {
   // A few stretches of days are described exactly too, and a few days are named.
   claim if @days.runs.size <= 3 { result.remark is none }
   claim if @day_count() <= 3 { result.phrases == [:dates(@possible_days())] }
+
+  // A range only starts in the year 0, or ends in 9999, if that rules out a day.
+  claim has_no_idle_limit(result.phrases)
 
   Description.of(@days)
 }

@@ -1,6 +1,6 @@
 // Reads a description as a person would, and finds the model's days that fit it. It shares nothing
-// with the code that writes descriptions, and panics at a word that it doesn't know or a range that
-// it could take in two ways.
+// with the code that writes descriptions, and panics at a word that it doesn't know, a range that
+// it could take in two ways, or a limit that's only the calendar's.
 import ./calendar { Day }
 import ./model
 
@@ -14,8 +14,35 @@ pub fn days_fitting(description: Str) -> List<Int> {
   words = plain.words().list()
   if has_range_to_itself(words) { panic("a range ends where it begins: {description}") }
   var fitting = days_of_years_named(words), at = 0
-  while at < words.size { at += read_phrase(words[at..], edit fitting) }
+  while at < words.size {
+    if not words.has("form") and has_idle_limit(words[at..], fitting) {
+      panic("a limit is only the calendar's: {description}")
+    }
+
+    at += read_phrase(words[at..], edit fitting)
+  }
+
   fitting.map(day => day.position)
+}
+
+// Whether the words are one range, with a limit at the calendar's edge that all these days meet.
+fn has_idle_limit(words: [Str], days: [Day]) -> Bool {
+  (start, end) = read_range(words) else return false
+  (start is some(first) and first <= 1231 and days.all(day => first <= key(day)))
+    or (end is some(last) and last >= 99_990_101 and days.all(day => key(day) <= last))
+}
+
+// Returns the limits of the words, if they're just one range of years or of dates.
+fn read_range(words: [Str]) -> (Int?, Int?)? {
+  match words {
+    ["in", "the", "years", from, "to", to] => (first_day_of(from), last_day_of(to))
+    ["in", "the", decade] if decade.ends_with("0s") and not decade.ends_with("00s") =>
+      (first_day_of(decade.trim_suffix("s")), last_day_of("{decade.trim_suffix("0s")}9"))
+    ["from", _, _, _, "to", _, _, _] => (date_of(words[1..]), date_of(words[5..]))
+    ["no", "earlier", "than", _, _, _, "and", "no", "later", "than", _, _, _] =>
+      (date_of(words[3..]), date_of(words[10..]))
+    else => none
+  }
 }
 
 // "From 1 January to 1 January" may be one day or a whole year, and "the 3rd to the 3rd" and "March
@@ -49,6 +76,14 @@ fn days_of_years_named(words: [Str]) -> List<Day> {
 
 // Keeps the days that fit the phrase that `words` begins with, and returns its length in words.
 fn read_phrase(words: [Str], edit fitting: List<Day>) -> Int {
+  if read_range(words) is some((start, end)) {
+    return keep(
+      edit fitting,
+      words.size,
+      day => (start else 0) <= key(day) <= (end else 99_991_231),
+    )
+  }
+
   match words {
     ["a", "day", ..] => 2
     ["a", weekday, ..] => keep(edit fitting, 2, day => day.weekday.name == weekday.lower_ascii())
@@ -60,10 +95,6 @@ fn read_phrase(words: [Str], edit fitting: List<Day>) -> Int {
     ["of", "a", "month", ..] => 3
     ["in", "a", "year", "of", "the", "form", form, ..] =>
       keep(edit fitting, 7, day => model.matches(form, day.year.zero_pad(4)))
-    ["in", "the", "years", from, "to", to, ..] =>
-      keep(edit fitting, 6, day => year_of(from) <= day.year <= year_of(to))
-    ["in", "the", decade, ..] if not decade.ends_with("00s") =>
-      keep(edit fitting, 3, day => "{(day.year / 10).zero_pad(3)}0s" == decade)
     ["in", year, ..] if is_year(year) => keep(edit fitting, 2, day => day.year == number(year))
     [year, ..] if is_year(year) => keep(edit fitting, 1, day => day.year == number(year))
     ["in" | "of", ..] => {
@@ -83,10 +114,6 @@ fn read_phrase(words: [Str], edit fitting: List<Day>) -> Int {
     ["on", ..] | ["from", _, _, "to", ..] => {
       (parts, size) = read_parts_of_year(words)
       keep(edit fitting, size, day => parts.any(((from, to)) => from <= key(day) % 10_000 <= to))
-    }
-    ["no", "earlier", "than", _, _, _, "and", "no", "later", "than", ..] => {
-      (first, last) = (date_of(words[3..]), date_of(words[10..]))
-      keep(edit fitting, 13, day => first <= key(day) <= last)
     }
     else => {
       named = words.filter(word => word != "or")
@@ -152,6 +179,10 @@ fn read_parts_of_year(words: [Str]) -> (List<(Int, Int)>, Int) {
 fn key(day: Day) -> Int { day.year * 10_000 + day.month * 100 + day.day }
 
 fn date_of(words: [Str]) -> Int { year_of(words[2]) * 10_000 + month_day_of(words) }
+
+fn first_day_of(year: Str) -> Int { date_of(["1", "January", year]) }
+
+fn last_day_of(year: Str) -> Int { date_of(["31", "December", year]) }
 
 fn month_day_of(words: [Str]) -> Int {
   (month_of(words[1]) else panic("that isn't a month")) * 100 + number(words[0])

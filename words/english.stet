@@ -6,6 +6,7 @@ import ../core/day_set { DaySet, count_days }
 import ../core/digits { could_spell }
 import ../core/plain { is_plain }
 import ./facts { Fact, MonthDay }
+import ./limits { has_no_idle_limit }
 import ./outline { Outline }
 import ./phrases { Phrase, all_allow, spell }
 
@@ -38,6 +39,7 @@ pub fn Description.of(days: DaySet) -> Description {
 
   claim if is_plain(days) or days.runs.size <= 3 { result.remark is none }
   claim if days.count() <= 3 { result.phrases == [:dates(days.dates())] }
+  claim has_no_idle_limit(result.phrases)
 
   count = days.count()
   if count <= longest_list { return Description { phrases: [:dates(days.dates())] } }
