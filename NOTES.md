@@ -6,10 +6,6 @@
   otherwise contradict it, or select the wrong days.
 - **How long is a season?** It's three whole months here, so northern spring is March to May. A
   source that counts spring up to the June solstice needs bounds in place of a season.
-- **Should a date with one bound be shiftable?** "No later than 1 June 1850" reaches back to the
-  year 0, so moving it a day earlier fails with `OutsideCalendar` unless it has an outer range. It's
-  also described as "from 1 January 0000", which no source said. The other choice is an open end,
-  which stays open when it's shifted and isn't named in a description.
 - **Should a shifted date remember where it came from?** It doesn't, so ten days after some day in
   March is "possibly earlier and possibly later" than that day. Only the sets of days are compared.
 - **Is "the 13th of January to September in 1923" clear enough?** It means the 13th of each of those
@@ -28,14 +24,15 @@
    other's.
 5. The time between two dates is never less than the least or more than the greatest that I'm told,
    and both of those can really happen.
-6. A description claims only what is known. It never rules out a day that's still possible.
+6. A description claims only what is known. It never rules out a day that's still possible, and has
+   the remark exactly when its words allow others.
 
 ## Other rules that a user would notice
 - A description names months and never a season, since readers take seasons in different ways.
 - The description of an account, or of several that were combined, allows exactly its possible days
   if nothing was shifted. README.md gives the one exception.
 - Up to three possible days are named one by one. Up to three stretches of days are too, where
-  that's shorter or more exact than a pattern.
+  that's shorter or more exact than a pattern. Lengths are compared before any limit is left out.
 - A description that can't be exact leaves out a clause that rules out no more than one day in twenty.
 - A description writes a year with four digits, and says "the years 1900 to 1909" and not "the 1900s".
 - A month or a day that's well written but doesn't exist, such as the month "13", is a

@@ -37,7 +37,9 @@ Contradiction is Shown {
 pub data OutsideCalendar {}
 
 OutsideCalendar is Shown {
-  fn text(self) -> Text { "a possible day would fall outside the years 0 to 9999" }
+  fn text(self) -> Text {
+    "a possible day would fall outside the years 0 to 9999; give the date a narrower outer range of years"
+  }
 }
 
 // The days on which something may have happened. There's always at least one.

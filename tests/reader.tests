@@ -38,6 +38,11 @@ fn read_range(words: [Str]) -> (Int?, Int?)? {
     ["in", "the", "years", from, "to", to] => (first_day_of(from), last_day_of(to))
     ["in", "the", decade] if decade.ends_with("0s") and not decade.ends_with("00s") =>
       (first_day_of(decade.trim_suffix("s")), last_day_of("{decade.trim_suffix("0s")}9"))
+    ["in", year, "or", "later"] => (first_day_of(year), none)
+    ["in", year, "or", "earlier"] => (none, last_day_of(year))
+    ["in", "any", "year"] => (none, none)
+    ["no", "earlier", "than", _, _, _] => (date_of(words[3..]), none)
+    ["no", "later", "than", _, _, _] => (none, date_of(words[3..]))
     ["from", _, _, _, "to", _, _, _] => (date_of(words[1..]), date_of(words[5..]))
     ["no", "earlier", "than", _, _, _, "and", "no", "later", "than", _, _, _] =>
       (date_of(words[3..]), date_of(words[10..]))
@@ -58,13 +63,21 @@ fn has_range_to_itself(words: [Str]) -> Bool {
   false
 }
 
-// Each phrase that names a year has both a start and an end, so no other years need to be searched.
+// Only the years between those that are named need to be searched, unless an end is left open.
 fn days_of_years_named(words: [Str]) -> List<Day> {
   var years = words.filter(is_year).map(number)
   for word in words {
     if word.strip_suffix("s") is some(decade) and is_year(decade) {
       years.extend([number(decade), number(decade) + 9])
     }
+  }
+
+  match words {
+    [.., "any", "year"] => years.extend([0, 9999])
+    [.., "and", "no", "later", "than", _, _, _] => {}
+    [.., "or", "earlier"] | [.., "no", "later", "than", _, _, _] => years.push(0)
+    [.., "or", "later"] | [.., "no", "earlier", "than", _, _, _] => years.push(9999)
+    else => {}
   }
 
   first = years.min() else panic("the words name no year")

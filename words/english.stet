@@ -6,7 +6,7 @@ import ../core/day_set { DaySet, count_days }
 import ../core/digits { could_spell }
 import ../core/plain { is_plain }
 import ./facts { Fact, MonthDay }
-import ./limits { has_no_idle_limit }
+import ./limits { has_no_idle_limit, without_idle_limits }
 import ./outline { Outline }
 import ./phrases { Phrase, all_allow, spell }
 
@@ -54,17 +54,19 @@ pub fn Description.of(days: DaySet) -> Description {
     day_set.same_dates_same_runs(outline.fitting, days)
   }
 
+  // The wording is chosen with its limits in, so that the calendar's ends don't sway the choice.
   pattern = phrases_of(outline)
   if days.runs.size <= longest_list {
     listed = stretches_of(days)
     if not is_exact or spell(listed).size < spell(pattern).size {
-      return Description { phrases: listed }
+      return Description { phrases: without_idle_limits(listed, []) }
     }
   }
 
-  if is_exact { return Description { phrases: pattern } }
+  said = without_idle_limits(pattern, outline.facts_without_bounds())
+  if is_exact { return Description { phrases: said } }
   Description {
-    phrases: pattern,
+    phrases: said,
     remark: Remark { possible: count, allowed: outline.fitting.count() },
   }
 }
@@ -77,6 +79,7 @@ pub fn Description.words(self) -> Text {
 
 fn stretches_of(days: DaySet) -> List<Phrase> {
   claim every date: Date { all_allow(result, date) == days.includes(date.day_number()) }
+  claim limits.is_pattern_then_limits(result, [])
 
   stretches =
     days.runs.map(run => (Date.from_day_number(run.first), Date.from_day_number(run.last)))
@@ -90,11 +93,18 @@ fn phrases_of(outline: Outline) -> List<Phrase> {
   }
 
   claim every date: Date { all_allow(result, date) == outline.allows(date) }
+  claim limits.is_pattern_then_limits(result, outline.facts_without_bounds())
 
   clauses = clauses_of(outline.facts)
-  days_and_months(clauses)
-    + part_of_year(clauses)
-    + years(clauses, outline.first_year, outline.last_year)
+  beginning = days_and_months(clauses) + part_of_year(clauses)
+  ending = years(clauses, outline.first_year, outline.last_year)
+  prove every date: Date {
+    limits.all_hold(outline.facts_without_bounds(), date)
+      == every fact in outline.facts { fact is :between(_, _) or fact.holds(date) }
+  }
+
+  proof limits.pattern_then_ending(beginning, ending, outline.facts_without_bounds())
+  beginning + ending
 }
 
 // An outline's facts, by kind. It never needs two of one kind, as one would imply the other.
@@ -143,6 +153,11 @@ fn clauses_of(said: [Fact]) -> Clauses {
     result.allows(date) == every fact in said { fact.holds(date) }
   }
 
+  claim every date: Date {
+    Clauses { ..result, between: none }.allows(date)
+      == every fact in said { fact is :between(_, _) or fact.holds(date) }
+  }
+
   claim if result.between is some((first, last)) { said.has(:between(first, last)) }
 
   var clauses = Clauses {}
@@ -152,6 +167,11 @@ fn clauses_of(said: [Fact]) -> Clauses {
     // No fact overwrites another, so the clauses say just what the facts so far do.
     invariant every date: Date {
       clauses.allows(date) == every done in 0..at { said[done].holds(date) }
+    }
+
+    invariant every date: Date {
+      Clauses { ..clauses, between: none }.allows(date)
+        == every done in 0..at { said[done] is :between(_, _) or said[done].holds(date) }
     }
 
     match fact {
@@ -173,6 +193,8 @@ fn days_and_months(clauses: Clauses) -> List<Phrase> {
     all_allow(result, date) == clauses.allows_day_and_month(date)
   }
 
+  claim every phrase in result { limits.has_no_limits(phrase) }
+
   subject: Phrase = if clauses.weekday is some(weekday) { :weekday(weekday) } else { :a_day }
   months = clauses.months.map(numbers => ranges_of(numbers, longest_list, month => month))
   days = clauses.days_of_month else {
@@ -192,6 +214,7 @@ fn days_and_months(clauses: Clauses) -> List<Phrase> {
 // be read as one winter, and so rule out days of the other.
 fn part_of_year(clauses: Clauses) -> List<Phrase> {
   claim every date: Date { all_allow(result, date) == clauses.allows_part_of_year(date) }
+  claim every phrase in result { limits.has_no_limits(phrase) }
 
   (from, to) = clauses.part_of_year else return []
   parts =
@@ -209,6 +232,9 @@ fn years(clauses: Clauses, first_year: Year, last_year: Year) -> List<Phrase> {
   claim every date: Date {
     all_allow(result, date) == (first_year <= date.year <= last_year and clauses.allows_year(date))
   }
+
+  claim limits.is_pattern_then_limits(result, [])
+  claim if clauses.year_digits is not none { limits.gives_year_form(result) }
 
   form: List<Phrase> = if clauses.year_digits is some(pattern) { [:year_form(pattern)] } else { [] }
   if clauses.between is some((first, last)) {

@@ -15,6 +15,10 @@ pub spec fn Outline.allows(self, date: Date) -> Bool {
   @first_year <= date.year <= @last_year and every fact in @facts { fact.holds(date) }
 }
 
+pub fn Outline.facts_without_bounds(self) -> List<Fact> {
+  @facts.filter(fact => fact is not :between(_, _))
+}
+
 pub fn Outline.of(days: DaySet) -> Outline {
   proved require not days.is_empty()
   claim every date: Date {
@@ -105,7 +109,7 @@ fn is_true_of_all(fact: Fact, days: DaySet) -> Bool {
   kept == days
 }
 
-fn days_fitting(first_year: Year, last_year: Year, said: [Fact]) -> DaySet {
+pub fn days_fitting(first_year: Year, last_year: Year, said: [Fact]) -> DaySet {
   claim every date: Date {
     result.includes(date.day_number())
       == (first_year <= date.year <= last_year and every fact in said { fact.holds(date) })

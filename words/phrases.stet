@@ -19,13 +19,18 @@ pub type Phrase =
   | in_months(List<(Month, Month)>)  // in January to September
   | comma
   | parts_of_year(List<(MonthDay, MonthDay)>)  // from 11 March to 10 April
-  | year(Year)  // 1923
-  | in_year(Year)  // in 1923
-  | in_decade(Year)  // in the 1920s
-  | in_years(Year, Year)  // in the years 1900 to 1909
-  | year_form(Text)  // in a year of the form 19?5
-  | year_range(Year, Year)  // from 1905 to 1995
-  | bounds(Date, Date)  // no earlier than 15 March 1924 and no later than 31 March 1929
+  | year(Year)                                 // 1923
+  | in_year(Year)                              // in 1923
+  | in_decade(Year)                            // in the 1920s
+  | in_years(Year, Year)                       // in the years 1900 to 1909
+  | in_or_after(Year)                          // in 1850 or later
+  | in_or_before(Year)                         // in 1850 or earlier
+  | in_any_year
+  | year_form(Text)                // in a year of the form 19?5
+  | year_range(Year, Year)         // from 1905 to 1995
+  | bounds(Date, Date)             // no earlier than 15 March 1924 and no later than 31 March 1929
+  | not_before(Date)               // no earlier than 15 March 1924
+  | not_after(Date)                // no later than 31 March 1929
   | stretches(List<(Date, Date)>)  // from 6 February 1923 to 5 March 1923 or on 6 December 1923
 
 // What it means for phrases to allow a day. The claims are written in terms of this.
@@ -35,7 +40,7 @@ pub spec fn all_allow(phrases: [Phrase], date: Date) -> Bool {
 
 pub spec fn Phrase.allows(self, date: Date) -> Bool {
   match self {
-    :a_day | :on | :of_a_month | :comma => true
+    :a_day | :on | :of_a_month | :comma | :in_any_year => true
     :dates(dates) => dates.has(date)
     :weekday(weekday) => date.weekday() == Int(weekday) + 1
     :days(ranges) => any range in ranges { range.0 <= date.day <= range.1 }
@@ -50,8 +55,12 @@ pub spec fn Phrase.allows(self, date: Date) -> Bool {
     :year(year) | :in_year(year) => date.year == year
     :in_decade(first) => date.year / 10 * 10 == first
     :in_years(first, last) | :year_range(first, last) => first <= date.year <= last
+    :in_or_after(first) => first <= date.year
+    :in_or_before(last) => date.year <= last
     :year_form(pattern) => could_spell(pattern.bytes, date.year)
     :bounds(first, last) => first <= date <= last
+    :not_before(first) => first <= date
+    :not_after(last) => date <= last
     :stretches(stretches) => any stretch in stretches { stretch.0 <= date <= stretch.1 }
   }
 }
@@ -76,10 +85,15 @@ fn words_of(phrase: Phrase) -> Text {
     :in_year(year) => " in {year_words(year)}"
     :in_decade(first) => " in the {year_words(first)}s"
     :in_years(first, last) => " in the years {year_words(first)} to {year_words(last)}"
+    :in_or_after(first) => " in {year_words(first)} or later"
+    :in_or_before(last) => " in {year_words(last)} or earlier"
+    :in_any_year => " in any year"
     :year_form(pattern) => " in a year of the form {pattern}"
     :year_range(first, last) => " from {year_words(first)} to {year_words(last)}"
     :bounds(first, last) =>
       " no earlier than {date_words(first)} and no later than {date_words(last)}"
+    :not_before(first) => " no earlier than {date_words(first)}"
+    :not_after(last) => " no later than {date_words(last)}"
     :stretches(stretches) => " {alternatives(stretches.map(stretch_words))}"
   }
 }

@@ -27,6 +27,11 @@ test "each phrase is spelled as it's meant" {
     (:in_year(23), " in 0023"),
     (:in_decade(20), " in the 0020s"),
     (:in_years(0, 999), " in the years 0000 to 0999"),
+    (:in_or_after(23), " in 0023 or later"),
+    (:in_or_before(23), " in 0023 or earlier"),
+    (:in_any_year, " in any year"),
+    (:not_before(early), " no earlier than 15 March 0023"),
+    (:not_after(late), " no later than 31 December 1929"),
     (:year_form("0?2?"), " in a year of the form 0?2?"),
     (:year_range(20, 929), " from 0020 to 0929"),
     (:bounds(early, late), " no earlier than 15 March 0023 and no later than 31 December 1929"),
