@@ -112,6 +112,17 @@ test "days of the month" {
     == "a day from the 10th to the 19th of March in the 1920s"
 }
 
+test "days of several months name each month" {
+  months = Account { year: "1923", month: "0?" }
+  expect words(Account { ..months, day: "13" })
+    == "the 13th of January, February, March, April, May, June, July, August or September in 1923"
+  expect words(Account { ..months, day: "30" })
+    == "the 30th of January, March, April, May, June, July, August or September in 1923"
+  expect words(Account { ..months, day: "1?", not_before: on("1923-06-01") })
+    == "a day from the 10th to the 19th of June, July, August or September in 1923"
+  expect words(Account { year: "1923", day: "30" }) == "the 30th of a month in 1923"
+}
+
 test "weekdays" {
   expect words(Account { year: "1923", month: "03", weekday: :tuesday })
     == "a Tuesday in March 1923"
