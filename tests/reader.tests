@@ -13,6 +13,10 @@ pub fn days_fitting(description: Str) -> List<Int> {
   plain = description.replace(",", "")
   words = plain.words().list()
   if has_range_to_itself(words) { panic("a range ends where it begins: {description}") }
+  if has_days_and_range_of_months(words) {
+    panic("days of several months read as one stretch: {description}")
+  }
+
   var fitting = days_of_years_named(words), at = 0
   while at < words.size {
     if not words.has("form") and has_idle_limit(words[at..], fitting) {
@@ -58,6 +62,16 @@ fn has_range_to_itself(words: [Str]) -> Bool {
     for size in 1..=3 {
       if words[..at].last_items(size) == words[at + 1..].first_items(size) { return true }
     }
+  }
+
+  false
+}
+
+// "The 13th of January to September" may be nine days, or every day from 13 January.
+fn has_days_and_range_of_months(words: [Str]) -> Bool {
+  if words.all(word => ordinal_of(word) is none) { return false }
+  for at in 0..words.size {
+    if words[at..] is [_, "to", month, ..] and month_of(month) is not none { return true }
   }
 
   false
