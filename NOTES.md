@@ -8,9 +8,6 @@
   source that counts spring up to the June solstice needs bounds in place of a season.
 - **Should a shifted date remember where it came from?** It doesn't, so ten days after some day in
   March is "possibly earlier and possibly later" than that day. Only the sets of days are compared.
-- **Is "the 13th of January to September in 1923" clear enough?** It means the 13th of each of those
-  months, but could be read as one stretch from 13 January. Naming each month would be plainer, but
-  longer.
 - **Does the time between two dates have a sign?** Both readings are offered: `days_until` has one,
   and `days_apart` doesn't.
 
@@ -34,6 +31,8 @@
 - Up to three possible days are named one by one. Up to three stretches of days are too, where
   that's shorter or more exact than a pattern. Lengths are compared before any limit is left out.
 - A description that can't be exact leaves out a clause that rules out no more than one day in twenty.
+- A description that gives days of the month names each of their months, as in "the 13th of June,
+  July, August or September". Without days, more than three months in a row are a range.
 - A description writes a year with four digits, and says "the years 1900 to 1909" and not "the 1900s".
 - A month or a day that's well written but doesn't exist, such as the month "13", is a
   `Contradiction`, and not `BadDigits`.

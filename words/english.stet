@@ -196,12 +196,13 @@ fn days_and_months(clauses: Clauses) -> List<Phrase> {
   claim every phrase in result { limits.has_no_limits(phrase) }
 
   subject: Phrase = if clauses.weekday is some(weekday) { :weekday(weekday) } else { :a_day }
-  months = clauses.months.map(numbers => ranges_of(numbers, longest_list, month => month))
   days = clauses.days_of_month else {
-    return if months is some(ranges) { [subject, :in_months(ranges)] } else { [subject] }
+    months = clauses.months else return [subject]
+    return [subject, :in_months(ranges_of(months, longest_list, month => month))]
   }
 
-  of_months: Phrase = if months is some(ranges) { :of_months(ranges) } else { :of_a_month }
+  // Each month is named, since "the 13th of January to September" would read as one stretch.
+  of_months: Phrase = if clauses.months is some(months) { :of_months(months) } else { :of_a_month }
   if ranges_of(days, 1, day => day) is [(first, last)] and first < last {
     return [subject, :day_range(first, last), of_months]
   }

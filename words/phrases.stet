@@ -15,7 +15,7 @@ pub type Phrase =
   | days(List<(Day, Day)>)  // the 1st to 6th, 15th or 31st
   | day_range(Day, Day)     // from the 10th to the 19th
   | of_a_month
-  | of_months(List<(Month, Month)>)  // of March
+  | of_months(List<Month>)           // of March or April
   | in_months(List<(Month, Month)>)  // in January to September
   | comma
   | parts_of_year(List<(MonthDay, MonthDay)>)  // from 11 March to 10 April
@@ -45,9 +45,8 @@ pub spec fn Phrase.allows(self, date: Date) -> Bool {
     :weekday(weekday) => date.weekday() == Int(weekday) + 1
     :days(ranges) => any range in ranges { range.0 <= date.day <= range.1 }
     :day_range(first, last) => first <= date.day <= last
-    :of_months(ranges) | :in_months(ranges) => any range in ranges {
-      range.0 <= date.month <= range.1
-    }
+    :of_months(months) => months.has(date.month)
+    :in_months(ranges) => any range in ranges { range.0 <= date.month <= range.1 }
     :parts_of_year(parts) => {
       day = (date.month, date.day)
       any part in parts { part.0 <= day <= part.1 }
@@ -77,7 +76,7 @@ fn words_of(phrase: Phrase) -> Text {
     :days(days) => "the {ranges_words(days, ordinal)}"
     :day_range(first, last) => " from the {ordinal(first)} to the {ordinal(last)}"
     :of_a_month => " of a month"
-    :of_months(months) => " of {ranges_words(months, month_name)}"
+    :of_months(months) => " of {alternatives(months.map(month_name))}"
     :in_months(months) => " in {ranges_words(months, month_name)}"
     :comma => ","
     :parts_of_year(parts) => " {alternatives(parts.map(part_of_year_words))}"

@@ -15,7 +15,7 @@ test "each phrase is spelled as it's meant" {
     (:days([(1, 6), (15, 15), (31, 31)]), "the 1st to 6th, 15th or 31st"),
     (:day_range(2, 23), " from the 2nd to the 23rd"),
     (:of_a_month, " of a month"),
-    (:of_months([(1, 4), (6, 6), (9, 12)]), " of January to April, June or September to December"),
+    (:of_months([1, 2, 3, 4, 6, 12]), " of January, February, March, April, June or December"),
     (:in_months([(2, 2), (4, 9)]), " in February or April to September"),
     (:comma, ","),
     (
