@@ -1,15 +1,10 @@
 # Notes
 
 ## Open questions about the spec
-- **Which calendar?** The spec names none. Every date is Gregorian, in the years 0 to 9999, as a
-  `time.Date` is. A caller has to convert a Julian ("Old Style") date first. Its weekday would
-  otherwise contradict it, or select the wrong days.
-- **How long is a season?** It's three whole months here, so northern spring is March to May. A
-  source that counts spring up to the June solstice needs bounds in place of a season.
-- **Should a shifted date remember where it came from?** It doesn't, so ten days after some day in
-  March is "possibly earlier and possibly later" than that day. Only the sets of days are compared.
-- **Does the time between two dates have a sign?** Both readings are offered: `days_until` has one,
-  and `days_apart` doesn't.
+- **Is "the 9990s" a range of years?** It's taken for one, so its end is left out, and the year
+  "999?" is "a day in 9990 or later".
+- **Should a limit outside the years 0000 and 9999 go too, if it rules out no day?** It stays, so
+  29 February alone is "the 29th of February in 9996 or earlier", though no source said 9996.
 
 ## Rules that must always hold
 1. A date's possible days are exactly the real days that fit all that I said about it. A year never

@@ -51,6 +51,9 @@ test "a range of years leaves out a limit that's only the calendar's" {
   expect words(Account { latest_year: 1850 }) == "a day in 1850 or earlier"
   expect words(Account { month: "03" }) == "a day in March in any year"
   expect words(Account {}) == "a day in any year"
+
+  // This end rules out no day either, but it isn't in 9999.
+  expect words(Account { month: "02", day: "29" }) == "the 29th of February in 9996 or earlier"
 }
 
 test "a limit in the calendar's first or last year stays if it rules out a day" {
