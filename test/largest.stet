@@ -21,6 +21,14 @@ fn main() {
   check(thursdays.days_apart(fridays).least == 1, "the least time")
   check(thursdays.describe() == "a Thursday in any year", "the description of Thursdays")
 
+  // Each year has 90 winter days, and 2,425 have a leap day too.
+  winters = PartialDate(Account { season: :winter })
+  check(winters.day_count() == 902_425, "the number of winter days")
+  check(
+    winters.combine(fridays).describe() == "a Friday in January, February or December in any year",
+    "the description of winter Fridays",
+  )
+
   // 19 February isn't possible in any of the 2,424 leap years.
   marches = PartialDate(Account { earliest_year: 1, latest_year: 9998, month: "03" })
   check(
