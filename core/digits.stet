@@ -67,21 +67,3 @@ pub proof fn year_by_place(digits: [u8], year: Int) {
 pub spec fn has_hole(digits: [u8]) -> Bool {
   any at in 1..digits.size { digits[at - 1] == '?' and digits[at] != '?' }
 }
-
-// Without a hole, the years that fit are consecutive.
-pub proof fn years_between_fit(digits: [u8], first: Int, year: Int, last: Int) {
-  require digits.size == 4 and not has_hole(digits) and 0 <= first <= year <= last <= 9999
-  require could_spell(digits, first) and could_spell(digits, last)
-  claim could_spell(digits, year)
-
-  year_by_place(digits, first)
-  year_by_place(digits, year)
-  year_by_place(digits, last)
-  prove if digits[3] != '?' { digits[2] != '?' }
-  prove if digits[2] != '?' { digits[1] != '?' }
-  prove if digits[1] != '?' { digits[0] != '?' }
-  prove if digits[0] != '?' { first / 1000 == last / 1000 }
-  prove if digits[1] != '?' { first / 100 == last / 100 }
-  prove if digits[2] != '?' { first / 10 == last / 10 }
-  prove if digits[3] != '?' { first == last }
-}

@@ -91,6 +91,7 @@ proof fn seasons_between_fit(said: Account, first: Date, date: Date, last: Date)
   require first <= date <= last
   claim said.year_allows(date)
 
+  // With no hole in the digits, the years that fit are consecutive.
   prove every a in 0..10_000 {
     every b in 0..10_000 {
       every year in a..b + 1 {
@@ -99,8 +100,6 @@ proof fn seasons_between_fit(said: Account, first: Date, date: Date, last: Date)
         }
       }
     }
-  } by {
-    digits.years_between_fit(said.year.bytes, a, year, b)
   }
 }
 

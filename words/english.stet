@@ -98,10 +98,6 @@ fn phrases_of(outline: Outline) -> List<Phrase> {
   clauses = clauses_of(outline.facts)
   beginning = days_and_months(clauses) + part_of_year(clauses)
   ending = years(clauses, outline.first_year, outline.last_year)
-  prove every date: Date {
-    limits.all_hold(outline.facts_without_bounds(), date)
-      == every fact in outline.facts { fact is :between(_, _) or fact.holds(date) }
-  }
 
   proof limits.pattern_then_ending(beginning, ending, outline.facts_without_bounds())
   beginning + ending

@@ -1,6 +1,5 @@
 // A limit is idle if it's in the calendar's first or last year and rules out no day, as the start
-// of "from 1 January 0000 to 1 June 1850" is. No source gave it, so a description shouldn't name
-// it.
+// of "from 1 January 0000 to 1 June 1850" is. No source gave it, so descriptions leave it out.
 
 import time { Date }
 import ./facts { Fact }
@@ -152,6 +151,4 @@ pub proof fn pattern_then_ending(beginning: [Phrase], ending: [Phrase], pattern:
   claim is_pattern_then_limits(beginning + ending, pattern)
 
   if gives_year_form(ending) { return }
-  said = beginning + ending
-  prove said[..said.size - 1] == beginning + ending[..ending.size - 1]
 }
