@@ -1,10 +1,9 @@
 # Notes
 
 ## Open questions about the spec
-- **Is "the 9990s" a range of years?** It's taken for one, so its end is left out, and the year
-  "999?" is "a day in 9990 or later".
-- **Should a limit outside the years 0000 and 9999 go too, if it rules out no day?** It stays, so
-  29 February alone is "the 29th of February in 9996 or earlier", though no source said 9996.
+- **Is a full age that no day fits a contradiction, even if it reaches outside the calendar?** It's
+  taken for one, with leap years carrying on as usual. So a birth on 1 February 9999 at 1 year,
+  0 months and 30 days is a `Contradiction`, and at 1 year, 0 months and 28 days is `OutsideCalendar`.
 
 ## Rules that must always hold
 1. A date's possible days are exactly the real days that fit all that I said about it. A year never
@@ -18,11 +17,15 @@
    and both of those can really happen.
 6. A description claims only what is known. It never rules out a day that's still possible, and has
    the remark exactly when its words allow others.
+7. A date worked out from an age has exactly the days that make that age true with some possible day
+   of the date that I gave.
+8. The least and the greatest age that I'm told can both really happen, and no possible age lies
+   outside them.
 
 ## Other rules that a user would notice
 - A description names months and never a season, since readers take seasons in different ways.
 - The description of an account, or of several that were combined, allows exactly its possible days
-  if nothing was shifted. README.md gives the one exception.
+  if nothing was shifted or worked out from an age. README.md gives the one exception.
 - Up to three possible days are named one by one. Up to three stretches of days are too, where
   that's shorter or more exact than a pattern. Lengths are compared before any limit is left out.
 - A description that can't be exact leaves out a clause that rules out no more than one day in twenty.
