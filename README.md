@@ -80,9 +80,10 @@ known digit. It may carry the remark, and so may what's combined from it. Winter
 
     a day in January, February or December in the years 1904 to 1996 (only 1,805 of those 8,394 days are possible)
 
-A range of years or of dates leaves out a start in the year 0000, or an end in 9999, that rules out no
-day. So you get "a day no later than 1 June 1850", "a day in 1850 or later" and "a day in March in any
-year". A single year, a year's form, and a list of days or of several stretches all keep their limits.
+A range of years or of dates leaves out any start or end that rules out no day of the calendar. So you
+get "a day no later than 1 June 1850", "a day in 1850 or later" and "the 29th of February in any year".
+A decade is such a range. A single year, a year's form, and a list of days or of several stretches all
+keep their limits.
 
 Making or describing a date takes time in proportion to the years that it spans. A date with only
 one bound spans most of the calendar, unless it has an outer range. Describing takes about 3 ms for a
@@ -115,8 +116,8 @@ the remark "only N of those M days are possible". For every date:
   the exception above for those like winter in `"19?5"`.
 - It has no remark if its days lie in three stretches or fewer. Three days or fewer are named one by
   one.
-- Unless it gives a year's form, a range of years or of dates has a start in 0000, or an end in 9999,
-  only if that rules out a day which the other phrases allow.
+- Unless it gives a year's form, a range of years or of dates has a start or an end only if that rules
+  out a day which the other phrases allow.
 
 ### Where the proofs stop
 - **At the phrases, and not their letters.** `Phrase.allows` in words/phrases.stet says which days

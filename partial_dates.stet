@@ -150,7 +150,7 @@ fn PartialDate.description(self) -> Description {
   claim if @days.runs.size <= 3 { result.remark is none }
   claim if @day_count() <= 3 { result.phrases == [:dates(@possible_days())] }
 
-  // A range only starts in the year 0, or ends in 9999, if that rules out a day.
+  // A range only has a start, or an end, if that rules out a day.
   claim has_no_idle_limit(result.phrases)
 
   Description.of(@days)

@@ -1,4 +1,4 @@
-import partial_dates { Account, Hemisphere, PartialDate }
+import partial_dates { Account, Hemisphere, PartialDate, Weekday }
 import ./helpers { between, on }
 import ./model { Memory, Shift, WideMemory }
 import ./reader
@@ -51,9 +51,31 @@ test "a range of years leaves out a limit that's only the calendar's" {
   expect words(Account { latest_year: 1850 }) == "a day in 1850 or earlier"
   expect words(Account { month: "03" }) == "a day in March in any year"
   expect words(Account {}) == "a day in any year"
+}
 
-  // This end rules out no day either, but it isn't in 9999.
-  expect words(Account { month: "02", day: "29" }) == "the 29th of February in 9996 or earlier"
+test "a range leaves out a limit that rules out no day, whatever its year" {
+  expect words(Account { month: "02", day: "29" }) == "the 29th of February in any year"
+  expect words(Account { month: "02", day: "29", weekday: each(Weekday.all) })
+    .ends_with(" on the 29th of February in any year")
+
+  christmas = Account { month: "12", day: "25", weekday: :sunday }
+  expect words(Account { ..christmas, latest_year: 1850 })
+    == "a Sunday on the 25th of December in 1842 or earlier"
+  expect words(Account { ..christmas, earliest_year: 1850 })
+    == "a Sunday on the 25th of December in 1853 or later"
+
+  // The calendar's first such Saturday is in 0001, and its last such Thursday is in 9998.
+  expect words(Account { day: "31", weekday: :saturday, not_after: on("1852-06-01") })
+    == "a Saturday on the 31st of a month, no later than 31 January 1852"
+  expect words(Account { day: "31", weekday: :thursday, not_before: on("1850-06-01") })
+    == "a Thursday on the 31st of a month, no earlier than 31 October 1850"
+}
+
+test "a limit near an end of the calendar stays if it rules out one day" {
+  leap_day = Account { month: "02", day: "29" }
+  expect words(Account { ..leap_day, earliest_year: 1 }) == "the 29th of February in 0004 or later"
+  expect words(Account { ..leap_day, latest_year: 9995 })
+    == "the 29th of February in 9992 or earlier"
 }
 
 test "a limit in the calendar's first or last year stays if it rules out a day" {
@@ -70,6 +92,7 @@ test "a single year, a year's form and a list all keep their limits" {
   expect words(Account { year: "9999" }) == "a day in 9999"
   expect words(Account { not_after: on("0000-06-01") }) == "a day from 1 January to 1 June in 0000"
   expect words(Account { year: "???0" }) == "a day in a year of the form ???0 from 0000 to 9990"
+  expect words(Account { year: "???5" }) == "a day in a year of the form ???5 from 0005 to 9995"
   expect words(Account { year: "???9", not_before: on("1859-06-01") })
     == "a day in a year of the form ???9, no earlier than 1 June 1859 and no later than 31 December 9999"
   expect words(Account { not_after: on("0000-01-02") }) == "1 January 0000 or 2 January 0000"

@@ -1,6 +1,6 @@
 // Reads a description as a person would, and finds the model's days that fit it. It shares nothing
 // with the code that writes descriptions, and panics at a word that it doesn't know, a range that
-// it could take in two ways, or a limit that's only the calendar's.
+// it could take in two ways, or a limit that rules out no day.
 import ./calendar { Day }
 import ./model
 
@@ -19,8 +19,8 @@ pub fn days_fitting(description: Str) -> List<Int> {
 
   var fitting = days_of_years_named(words), at = 0
   while at < words.size {
-    if not words.has("form") and has_idle_limit(words[at..], fitting) {
-      panic("a limit is only the calendar's: {description}")
+    if not words.has("form") and has_idle_limit(words[..at], words[at..]) {
+      panic("a limit rules out no day: {description}")
     }
 
     at += read_phrase(words[at..], edit fitting)
@@ -29,11 +29,22 @@ pub fn days_fitting(description: Str) -> List<Int> {
   fitting.map(day => day.position)
 }
 
-// Whether the words are one range, with a limit at the calendar's edge that all these days meet.
-fn has_idle_limit(words: [Str], days: [Day]) -> Bool {
-  (start, end) = read_range(words) else return false
-  (start is some(first) and first <= 1231 and days.all(day => first <= key(day)))
-    or (end is some(last) and last >= 99_990_101 and days.all(day => key(day) <= last))
+// Whether the ending is one range, with a limit that every day of the pattern meets.
+fn has_idle_limit(pattern: [Str], ending: [Str]) -> Bool {
+  (start, end) = read_range(ending) else return false
+  (start is some(first) and not has_day(pattern, 0, first / 10_000, day => key(day) < first))
+    or (end is some(last) and not has_day(pattern, last / 10_000, 9999, day => key(day) > last))
+}
+
+// Whether some day of these years fits the pattern and passes the test.
+fn has_day(pattern: [Str], first_year: Int, last_year: Int, passes: fn(Day) -> Bool) -> Bool {
+  for year in first_year..=last_year {
+    var days = calendar.days_of(year), at = 0
+    while at < pattern.size { at += read_phrase(pattern[at..], edit days) }
+    if days.any(day => passes(day)) { return true }
+  }
+
+  false
 }
 
 // Returns the limits of the words, if they're just one range of years or of dates.

@@ -1,7 +1,7 @@
-// A limit is idle if it's in the calendar's first or last year and rules out no day, as the start
-// of "from 1 January 0000 to 1 June 1850" is. No source gave it, so descriptions leave it out.
+// A limit is idle if it rules out no day of the calendar, as the end of "the 29th of February in
+// 9996 or earlier" is. It would read as if a source gave it, so descriptions leave it out.
 
-import time { Date }
+import time { Date, Year }
 import ./facts { Fact }
 import ./outline { days_fitting }
 import ./phrases { Phrase, all_allow }
@@ -29,10 +29,8 @@ fn opened(range: Phrase, pattern: [Fact]) -> Phrase {
   claim if end_of(result) is some(last) { not is_idle_end(last, pattern) }
 
   match range {
-    :in_years(0, 9999) => :in_any_year
-    :in_years(0, last) => :in_or_before(last)
-    :in_years(first, 9999) => :in_or_after(first)
-    :in_decade(9990) => :in_or_after(9990)
+    :in_years(first, last) => opened_years(first, last, pattern) else range
+    :in_decade(first) => opened_years(first, first + 9, pattern) else range
     :bounds(first, last) | :stretches([(first, last)]) => {
       match (is_idle_start(first, pattern), is_idle_end(last, pattern)) {
         (true, true) => :in_any_year
@@ -45,28 +43,52 @@ fn opened(range: Phrase, pattern: [Fact]) -> Phrase {
   }
 }
 
-fn is_idle_start(first: Date, pattern: [Fact]) -> Bool {
-  claim result
-    == (first.year == 0 and every date: Date {
-      if all_hold(pattern, date) { first <= date }
-    })
+// Returns none if the range needs both its limits.
+fn opened_years(first: Year, last: Year, pattern: [Fact]) -> Phrase? {
+  start = Date { year: first, month: 1, day: 1 }
+  end = Date { year: last, month: 12, day: 31 }
+  match (is_idle_start(start, pattern), is_idle_end(end, pattern)) {
+    (true, true) => :in_any_year
+    (true, false) => :in_or_before(last)
+    (false, true) => :in_or_after(first)
+    (false, false) => none
+  }
+}
 
-  if first.year != 0 { return false }
-  fitting = days_fitting(0, 0, pattern)
-  if fitting.is_empty() { return true }
-  first <= Date.from_day_number(fitting.first())
+// This and `is_idle_end` search a year at a time, since even a rare pattern has a day within a few
+// decades of each end of the calendar.
+fn is_idle_start(first: Date, pattern: [Fact]) -> Bool {
+  claim result == every date: Date {
+    if all_hold(pattern, date) { first <= date }
+  }
+
+  for year in 0..first.year + 1 {
+    invariant every date: Date {
+      if all_hold(pattern, date) { year <= date.year }
+    }
+
+    fitting = days_fitting(year, year, pattern)
+    if not fitting.is_empty() { return first <= Date.from_day_number(fitting.first()) }
+  }
+
+  true
 }
 
 fn is_idle_end(last: Date, pattern: [Fact]) -> Bool {
-  claim result
-    == (last.year == 9999 and every date: Date {
-      if all_hold(pattern, date) { date <= last }
-    })
+  claim result == every date: Date {
+    if all_hold(pattern, date) { date <= last }
+  }
 
-  if last.year != 9999 { return false }
-  fitting = days_fitting(9999, 9999, pattern)
-  if fitting.is_empty() { return true }
-  Date.from_day_number(fitting.last()) <= last
+  for year in reverse last.year..10_000 {
+    invariant every date: Date {
+      if all_hold(pattern, date) { date.year < year }
+    }
+
+    fitting = days_fitting(year, year, pattern)
+    if not fitting.is_empty() { return Date.from_day_number(fitting.last()) <= last }
+  }
+
+  true
 }
 
 pub spec fn all_hold(pattern: [Fact], date: Date) -> Bool {
@@ -100,10 +122,10 @@ pub spec fn is_closed_ending(phrase: Phrase) -> Bool {
 // A year's form keeps its limits, so those don't count.
 pub spec fn has_no_idle_limit(said: [Phrase]) -> Bool {
   gives_year_form(said) or every at, phrase in said {
-    (if start_of(phrase) is some(first) and first.year == 0 {
+    (if start_of(phrase) is some(first) {
       any date: Date { date < first and others_allow(said, at, date) }
     })
-      and (if end_of(phrase) is some(last) and last.year == 9999 {
+      and (if end_of(phrase) is some(last) {
         any date: Date { last < date and others_allow(said, at, date) }
       })
   }
