@@ -8,6 +8,7 @@ must terminate
 
 import time { Date, days_between }
 import ./core/account
+import ./core/ages
 import ./core/day_set { DaySet }
 import ./core/plain { is_plain }
 import ./core/spans
@@ -25,6 +26,10 @@ pub type Part = account.Part
 pub type BadDigits = account.BadDigits
 pub type DaysUntil = spans.DaysUntil
 pub type DaysApart = spans.DaysApart
+pub type Age = ages.Age
+pub type Unit = ages.Unit
+pub type Remainder = ages.Remainder
+pub type BadAge = ages.BadAge
 
 // No day fits all that was said.
 pub data Contradiction {}
