@@ -1,0 +1,81 @@
+// Counts completed months. Days and months are numbered here, and carry on past both ends of the
+// calendar. That's needed to tell a day that fits an age, but lies outside, from no day at all.
+
+import time { Date, DayNumber }
+
+// The calendar repeats every 400 years.
+const cycle_days = 146_097
+const cycle_months = 4800
+
+// 1 January of the year 0, which begins month 0.
+const first_day = -719_528
+
+// These leave room for any Int of years, and keep the arithmetic within an i128.
+pub type FarNumber = i128 where -(1 << 100) <= it <= 1 << 100
+pub type Count = i128 where 0 <= it <= 1 << 70
+
+// What it means to complete a number of months. That's on the birth's day of the month, or in a
+// month without that day, on the 1st of the next.
+pub spec fn completion(birth: Int, months: Int) -> Int {
+  day_of_month = birth - month_start(month_with(birth)) + 1
+  month = month_with(birth) + months
+  length = month_start(month + 1) - month_start(month)
+  if day_of_month <= length {
+    month_start(month) + day_of_month - 1
+  } else {
+    month_start(month + 1)
+  }
+}
+
+spec fn month_start(month: Int) -> Int {
+  in_cycle = month.floor_mod(cycle_months)
+  Date { year: in_cycle / 12, month: in_cycle % 12 + 1, day: 1 }.day_number()
+    + month.floor_div(cycle_months) * cycle_days
+}
+
+spec fn month_with(day: Int) -> Int {
+  twin = Date.from_day_number(first_day + (day - first_day).floor_mod(cycle_days))
+  twin.year * 12 + twin.month - 1 + (day - first_day).floor_div(cycle_days) * cycle_months
+}
+
+// Returns the day on which someone completes this many months.
+pub fn first_event(birth: Int, months: Count) -> FarNumber {
+  claim result == completion(birth, months)
+
+  (month, days_in) = locate(birth)
+  min(start_of(month + months) + days_in, start_of(month + months + 1))
+}
+
+// Returns the last day of birth for someone who has completed this many months by the event.
+pub fn last_birth(event: Int, months: Count) -> FarNumber {
+  claim completion(result, months) <= event < completion(result + 1, months)
+
+  (month, days_in) = locate(event)
+  min(start_of(month - months) + days_in, start_of(month - months + 1) - 1)
+}
+
+// Returns a day's month, and how many days of that month come before it.
+fn locate(day: Int) -> (Int, Int) {
+  claim result.0 == month_with(day) and result.1 == day - month_start(result.0)
+
+  cycles = cycles_outside(i128(day) - first_day, cycle_days)
+  twin = Date.from_day_number(DayNumber(day - cycles * cycle_days))
+  (Int(cycles * cycle_months) + twin.year * 12 + twin.month - 1, twin.day - 1)
+}
+
+fn start_of(month: FarNumber) -> i128 {
+  claim result == month_start(month)
+
+  cycles = cycles_outside(month, cycle_months)
+  twin = Int(month - cycles * cycle_months)
+  Date { year: twin / 12, month: twin % 12 + 1, day: 1 }.day_number() + cycles * cycle_days
+}
+
+// Returns how many cycles to take off a day or a month, counted from the calendar's start, to bring
+// it within the calendar's 25. It's slow to divide an i128, so one that's within them is left
+// there.
+fn cycles_outside(position: FarNumber, cycle: Int) -> i128 {
+  proved require cycle > 0
+
+  if 0 <= position < 25 * i128(cycle) { 0 } else { position.floor_div(cycle) }
+}
