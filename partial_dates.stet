@@ -11,6 +11,7 @@ import ./core/account
 import ./core/ages
 import ./core/day_set { DaySet }
 import ./core/plain { is_plain }
+import ./core/reckoning { Sought }
 import ./core/spans
 import ./words/english { Description }
 import ./words/limits { has_no_idle_limit }
@@ -38,7 +39,7 @@ Contradiction is Shown {
   fn text(self) -> Text { "no day fits all that is said about this date" }
 }
 
-// A shift would take a possible day outside the years 0 to 9999.
+// A shift or an age would put a possible day outside the years 0 to 9999.
 pub data OutsideCalendar {}
 
 OutsideCalendar is Shown {
@@ -198,6 +199,64 @@ pub fn PartialDate.plus_days(self, days: Int) -> PartialDate fails OutsideCalend
   moved = @days.shifted(days) else fail OutsideCalendar {}
 
   PartialDate { days: moved }
+}
+
+// Returns when someone was born, if they were this age on this date.
+pub fn PartialDate.birth_if_aged(self, age: Age) -> PartialDate
+    fails OutsideCalendar | Contradiction {
+  claim (fails OutsideCalendar(_)) == @reaches_outside(:birth, age)
+  claim if fails Contradiction(_) {
+    every birth: Date {
+      every event: Date { not (@could_be(event) and is_aged(age, birth, event)) }
+    }
+  }
+
+  claim if succeeds {
+    every birth: Date {
+      result.could_be(birth) == any event: Date { @could_be(event) and is_aged(age, birth, event) }
+    }
+  }
+
+  @work_out(:birth, age)
+}
+
+// Returns when something happened to someone who was born on this date, if they were this age.
+pub fn PartialDate.event_at_age(self, age: Age) -> PartialDate
+    fails OutsideCalendar | Contradiction {
+  claim (fails OutsideCalendar(_)) == @reaches_outside(:event, age)
+  claim if fails Contradiction(_) {
+    every birth: Date {
+      every event: Date { not (@could_be(birth) and is_aged(age, birth, event)) }
+    }
+  }
+
+  claim if succeeds {
+    every event: Date {
+      result.could_be(event) == any birth: Date { @could_be(birth) and is_aged(age, birth, event) }
+    }
+  }
+
+  @work_out(:event, age)
+}
+
+fn PartialDate.work_out(self, sought: Sought, age: Age) -> PartialDate
+    fails OutsideCalendar | Contradiction {
+  days = reckoning.days_sought(sought, age, @days) else fail OutsideCalendar {}
+  if days.is_empty() { fail Contradiction {} }
+  PartialDate { days }
+}
+
+spec fn is_aged(age: Age, birth: Date, event: Date) -> Bool {
+  age.holds(birth.day_number(), event.day_number())
+}
+
+// Whether a day outside the calendar makes the age true with a possible day of this date.
+spec fn PartialDate.reaches_outside(self, sought: Sought, age: Age) -> Bool {
+  any day: i128 {
+    not day_set.is_in_calendar(day) and any known: Date {
+      @could_be(known) and sought.fits(day, age, known.day_number())
+    }
+  }
 }
 
 // Whether every possible day of this date comes before every possible day of the other. If not, it

@@ -1,10 +1,39 @@
 // An age, as a source gives it or as two dates allow it.
 
-pub table Unit | noun: Str {
-  years        | "year"
-  months       | "month"
-  weeks        | "week"
-  days         | "day"
+import time { DayNumber }
+import ./day_set { Run }
+import ./months as month_counting { Count, FarNumber, completion, first_event, last_birth }
+
+// A unit's size is in months, or else in days.
+pub table Unit | noun: Str | size: Int | is_in_months: Bool {
+  years        | "year"    | 12        | true
+  months       | "month"   | 1         | true
+  weeks        | "week"    | 7         | false
+  days         | "day"     | 1         | false
+}
+
+// The day on which someone completes this many units.
+pub spec fn Unit.completion(self, birth: Int, count: Int) -> Int {
+  match self {
+    :years => completion(birth, 12 * count)
+    :months => completion(birth, count)
+    :weeks => birth + 7 * count
+    :days => birth + count
+  }
+}
+
+fn Unit.first_event(self, birth: DayNumber, count: i128) -> FarNumber {
+  proved require 0 <= count <= 1 << 63
+  claim result == @completion(birth, count)
+
+  if @is_in_months { first_event(birth, count * @size) } else { birth + count * @size }
+}
+
+fn Unit.last_birth(self, event: DayNumber, count: i128) -> FarNumber {
+  proved require 0 <= count <= 1 << 63
+  claim every birth: i128 { (birth <= result) == (@completion(birth, count) <= event) }
+
+  if @is_in_months { last_birth(event, count * @size) } else { event - count * @size }
 }
 
 // From `least` to `greatest` completed units, including both. A full age is one number of years,
@@ -83,6 +112,55 @@ fn refuse_negative(number: Int) fails BadAge {
 
 spec fn Age.is_range(self, least: Int, greatest: Int, unit: Unit) -> Bool {
   @least == least and @greatest == greatest and @unit == unit and @remainder is none
+}
+
+// What it means for an age to be true of two days, by their numbers. The claims are written in
+// terms of this.
+pub spec fn Age.holds(self, birth: Int, event: Int) -> Bool {
+  if @remainder is some(rest) {
+    months = 12 * @least + rest.months
+    event == completion(birth, months) + rest.days and event < completion(birth, months + 1)
+  } else {
+    @unit.completion(birth, @least) <= event < @unit.completion(birth, @greatest + 1)
+  }
+}
+
+// Returns the first and the last day on which someone born on one of these days is this age.
+// They're backwards if there's no such day.
+internal fn Age.events(self, births: Run) -> (i128, i128) {
+  proved require @remainder is none or births.first == births.last
+  claim every event: i128 {
+    (result.0 <= event <= result.1)
+      == any birth in births.first..births.last + 1 { @holds(birth, event) }
+  }
+
+  if @remainder is some(rest) {
+    months = i128(@least) * 12 + rest.months
+    day = first_event(births.first, months) + rest.days
+    return (day, min(day, first_event(births.first, months + 1) - 1))
+  }
+
+  (@unit.first_event(births.first, @least), @unit.first_event(births.last, i128(@greatest) + 1) - 1)
+}
+
+// Returns the first and the last day of birth for someone who is this age on one of these days.
+// They're backwards if there's no such day.
+internal fn Age.births(self, events: Run) -> (i128, i128) {
+  proved require @remainder is none or events.first == events.last
+  claim every birth: i128 {
+    (result.0 <= birth <= result.1)
+      == any event in events.first..events.last + 1 { @holds(birth, event) }
+  }
+
+  if @remainder is some(rest) {
+    // The months were completed on this day and no earlier, and the next month not by the event.
+    months = i128(@least) * 12 + rest.months
+    completed = events.first - rest.days
+    too_old = max(last_birth(completed - 1, months), last_birth(events.first, months + 1))
+    return (too_old + 1, last_birth(completed, months))
+  }
+
+  (@unit.last_birth(events.first, i128(@greatest) + 1) + 1, @unit.last_birth(events.last, @least))
 }
 
 pub Age is Shown {

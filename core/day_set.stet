@@ -131,6 +131,22 @@ pub fn DaySet.append(edit self, run: Run) {
   }
 }
 
+// Adds a run that may overlap the end of the set.
+pub fn DaySet.extend(edit self, run: Run) {
+  proved require every day in run.first..run.last + 1 {
+    every later: Int {
+      if day <= later and @includes(later) { @includes(day) }
+    }
+  }
+
+  claim every day: Int {
+    @includes(day) == ((old self).includes(day) or run.first <= day <= run.last)
+  }
+
+  first = if @is_empty() { run.first } else { max(run.first, @last() + 1) }
+  if first <= run.last { @append(Run { first, last: run.last }) }
+}
+
 // Moves each of the other set's days by `shift`, and adds those that then lie from `first` to
 // `last`. They have to come after all those in this set.
 pub fn DaySet.append_shifted(
@@ -212,7 +228,7 @@ pub fn DaySet.shifted(self, days: Int) -> DaySet? {
   DaySet { runs: @runs.map(run => Run { first: run.first + days, last: run.last + days }) }
 }
 
-spec fn is_in_calendar(day: Int) -> Bool { -719_528 <= day <= 2_932_896 }
+pub spec fn is_in_calendar(day: Int) -> Bool { -719_528 <= day <= 2_932_896 }
 
 // Returns a day from each set, such that no other two are closer.
 pub fn DaySet.closest_days(self, other: DaySet) -> (DayNumber, DayNumber) {

@@ -40,3 +40,9 @@ test "shifted days are cut to the bounds, and join the run before them" {
   set.append_shifted(set_of([-5, -4, 0, 2, 3, 7]), 4, -1, 6)
   expect set == set_of([-3, -2, -1, 0, 4, 6])
 }
+
+test "a run may overlap the end of the set, or lie within it" {
+  var set = set_of([])
+  for (first, last) in [(1, 3), (2, 5), (4, 5), (7, 7), (8, 9)] { set.extend(Run { first, last }) }
+  expect set == set_of([1, 2, 3, 4, 5, 7, 8, 9])
+}

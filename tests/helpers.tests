@@ -10,3 +10,5 @@ pub fn listed(date: PartialDate) -> Text { date.possible_days().map(day => "{day
 pub fn between(first: Str, last: Str) -> PartialDate {
   PartialDate(Account { not_before: on(first), not_after: on(last) })
 }
+
+pub fn exactly(day: Str) -> PartialDate { between(day, day) }
