@@ -246,6 +246,39 @@ fn PartialDate.work_out(self, sought: Sought, age: Age) -> PartialDate
   PartialDate { days }
 }
 
+// Returns the least and the greatest age at the event, for someone who was born on this date. Only
+// pairs of days whose birth is no later than their event count.
+pub fn PartialDate.age_at(self, event: PartialDate, unit: Unit) -> Age fails Contradiction {
+  claim fails == event.is_certainly_before(self)
+  claim if succeeds { result.unit == unit and result.remainder is none }
+  claim if succeeds {
+    @could_have_completed(result.least, unit, event)
+      and @could_have_completed(result.greatest, unit, event)
+  }
+
+  claim if succeeds {
+    every count: Int {
+      if @could_have_completed(count, unit, event) { result.least <= count <= result.greatest }
+    }
+  }
+
+  reckoning.age_range(@days, event.days, unit) else fail Contradiction {}
+}
+
+// Whether someone born on this date could have completed just this many units at the event.
+spec fn PartialDate.could_have_completed(self, count: Int, unit: Unit, event: PartialDate) -> Bool {
+  any born: Date {
+    any day: Date {
+      @could_be(born)
+        and event.could_be(day)
+        and born <= day
+        and unit.completion(born.day_number(), count)
+          <= day.day_number()
+          < unit.completion(born.day_number(), count + 1)
+    }
+  }
+}
+
 spec fn is_aged(age: Age, birth: Date, event: Date) -> Bool {
   age.holds(birth.day_number(), event.day_number())
 }
@@ -312,8 +345,8 @@ pub fn PartialDate.compared_with(self, other: PartialDate) -> Order {
   }
 }
 
-// Returns the least and the greatest number of days from this date to the other, such as an age at
-// death. A number is negative where the other date would be the earlier one.
+// Returns the least and the greatest number of days from this date to the other. A number is
+// negative where the other date would be the earlier one.
 pub fn PartialDate.days_until(self, other: PartialDate) -> DaysUntil {
   claim every ours: Date {
     every theirs: Date {

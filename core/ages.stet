@@ -2,7 +2,9 @@
 
 import time { DayNumber }
 import ./day_set { Run }
-import ./months as month_counting { Count, FarNumber, completion, first_event, last_birth }
+import ./months as month_counting {
+  Count, FarNumber, completion, first_event, last_birth, months_between,
+}
 
 // A unit's size is in months, or else in days.
 pub table Unit | noun: Str | size: Int | is_in_months: Bool {
@@ -34,6 +36,15 @@ fn Unit.last_birth(self, event: DayNumber, count: i128) -> FarNumber {
   claim every birth: i128 { (birth <= result) == (@completion(birth, count) <= event) }
 
   if @is_in_months { last_birth(event, count * @size) } else { event - count * @size }
+}
+
+// Returns how many units are completed by the event.
+internal fn Unit.completed(self, birth: DayNumber, event: DayNumber) -> Int {
+  proved require birth <= event
+  claim result >= 0
+  claim every count: Int { (count <= result) == (@completion(birth, count) <= event) }
+
+  (if @is_in_months { months_between(birth, event) } else { event - birth }) / @size
 }
 
 // From `least` to `greatest` completed units, including both. A full age is one number of years,
@@ -102,6 +113,13 @@ pub fn Age.full(years: Int, months: Int, days: Int) -> Age fails BadAge {
   if months > 11 { fail :too_many_months(months) }
   if days > 30 { fail :too_many_days(days) }
   Age { least: years, greatest: years, unit: :years, remainder: Remainder { months, days } }
+}
+
+// Returns a range that the package counted itself, and so needn't check.
+internal fn Age.counted(least: Int, greatest: Int, unit: Unit) -> Age {
+  proved require 0 <= least <= greatest
+
+  Age { least, greatest, unit }
 }
 
 fn refuse_negative(number: Int) fails BadAge {

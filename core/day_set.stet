@@ -62,6 +62,17 @@ pub fn DaySet.last(self) -> DayNumber {
   @runs[@runs.size - 1].last
 }
 
+// Returns the last day of the set that's no later than `limit`.
+pub fn DaySet.last_up_to(self, limit: DayNumber) -> DayNumber? {
+  claim if result is some(last) { @includes(last) and last <= limit }
+  claim every day: Int {
+    if @includes(day) and day <= limit { result is some(last) and day <= last }
+  }
+
+  begun = @runs.partition_point(run => run.first <= limit)
+  if begun == 0 { none } else { min(@runs[begun - 1].last, limit) }
+}
+
 // How many days of the calendar pass a test, if they're counted one by one.
 pub spec fn count_days(passes: fn(Int) -> Bool) -> Int {
   range_list(-719_528, 2_932_897).count(passes)

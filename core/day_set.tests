@@ -46,3 +46,10 @@ test "a run may overlap the end of the set, or lie within it" {
   for (first, last) in [(1, 3), (2, 5), (4, 5), (7, 7), (8, 9)] { set.extend(Run { first, last }) }
   expect set == set_of([1, 2, 3, 4, 5, 7, 8, 9])
 }
+
+test "the last day up to a limit is the greatest of those no later" (
+  days: List<NearDay>,
+  limit: NearDay,
+) {
+  expect set_of(days).last_up_to(limit) == days.filter(day => day <= limit).max()
+}

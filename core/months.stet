@@ -54,6 +54,15 @@ pub fn last_birth(event: Int, months: Count) -> FarNumber {
   min(start_of(month - months) + days_in, start_of(month - months + 1) - 1)
 }
 
+// Returns how many months are completed by the event.
+pub fn months_between(birth: DayNumber, event: DayNumber) -> Int {
+  claim completion(birth, result) <= event < completion(birth, result + 1)
+
+  (from_month, from_days) = locate(birth)
+  (to_month, to_days) = locate(event)
+  to_month - from_month - if to_days < from_days { 1 } else { 0 }
+}
+
 // Returns a day's month, and how many days of that month come before it.
 fn locate(day: Int) -> (Int, Int) {
   claim result.0 == month_with(day) and result.1 == day - month_start(result.0)

@@ -1,7 +1,7 @@
 // Works out a birth, an event or an age from the other two.
 
 import time { DayNumber }
-import ./ages { Age }
+import ./ages { Age, Unit }
 import ./day_set { DaySet, Run }
 
 // Which of the two dates is being worked out from the other.
@@ -47,3 +47,42 @@ pub fn days_sought(sought: Sought, age: Age, given: DaySet) -> DaySet? {
 }
 
 fn in_calendar(day: i128) -> DayNumber? { DayNumber.of(try Int.of(day)) }
+
+// Returns the least and the greatest age, or none if every event comes before every birth.
+pub fn age_range(births: DaySet, events: DaySet, unit: Unit) -> Age? {
+  proved require not births.is_empty() and not events.is_empty()
+  claim (result is none) == (events.last() < births.first())
+  claim if result is some(age) {
+    age.unit == unit
+      and age.remainder is none
+      and can_happen(age.least, unit, births, events)
+      and can_happen(age.greatest, unit, births, events)
+      and every count: Int {
+        if can_happen(count, unit, births, events) { age.least <= count <= age.greatest }
+      }
+  }
+
+  if events.last() < births.first() { return none }
+  greatest = unit.completed(births.first(), events.last())
+
+  // The closest two days needn't give the least, since 28 days may complete a month where 30 don't.
+  var least = greatest
+  for run in events.runs {
+    birth = births.last_up_to(run.last) else continue
+    least = min(least, unit.completed(birth, max(birth, run.first)))
+  }
+
+  Age.counted(least, greatest, unit)
+}
+
+// Whether some birth, and some event that's no earlier, have just this many units between them.
+pub spec fn can_happen(count: Int, unit: Unit, births: DaySet, events: DaySet) -> Bool {
+  any birth: DayNumber {
+    any event: DayNumber {
+      births.includes(birth)
+        and events.includes(event)
+        and birth <= event
+        and unit.completion(birth, count) <= event < unit.completion(birth, count + 1)
+    }
+  }
+}
