@@ -237,7 +237,7 @@ test "a date prints as its description" {
 
 // A reader of the words has to be left with every possible day, and be told if there are any
 // others.
-fn expect_honest(date: PartialDate, possible: [Int]) {
+pub fn expect_honest(date: PartialDate, possible: [Int]) {
   description = date.describe()
   (said, remark) = description.cut_text(" (")
   fitting = reader.days_fitting(said)
