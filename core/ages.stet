@@ -3,7 +3,7 @@
 import time { DayNumber }
 import ./day_set { Run }
 import ./months as month_counting {
-  Count, FarNumber, completion, first_event, last_birth, months_between,
+  Count, FarNumber, are_alike, completion, first_event, last_birth, months_between,
 }
 
 // A unit's size is in months, or else in days.
@@ -144,29 +144,33 @@ pub spec fn Age.holds(self, birth: Int, event: Int) -> Bool {
 }
 
 // Returns the first and the last day on which someone born on one of these days is this age.
-// They're backwards if there's no such day.
-internal fn Age.events(self, births: Run) -> (i128, i128) {
-  proved require @remainder is none or births.first == births.last
+internal fn Age.events(self, births: Run) -> (i128, i128)? {
+  proved require @remainder is none or are_alike(births.first, births.last)
+  claim if result is some((first, last)) { first <= last }
   claim every event: i128 {
-    (result.0 <= event <= result.1)
+    (result is some((first, last)) and first <= event <= last)
       == any birth in births.first..births.last + 1 { @holds(birth, event) }
   }
 
   if @remainder is some(rest) {
     months = i128(@least) * 12 + rest.months
     day = first_event(births.first, months) + rest.days
-    return (day, min(day, first_event(births.first, months + 1) - 1))
+    if day >= first_event(births.first, months + 1) { return none }
+    return (day, day + (births.last - births.first))
   }
 
   (@unit.first_event(births.first, @least), @unit.first_event(births.last, i128(@greatest) + 1) - 1)
 }
 
 // Returns the first and the last day of birth for someone who is this age on one of these days.
-// They're backwards if there's no such day.
-internal fn Age.births(self, events: Run) -> (i128, i128) {
-  proved require @remainder is none or events.first == events.last
+internal fn Age.births(self, events: Run) -> (i128, i128)? {
+  proved require if @remainder is some(rest) {
+    are_alike(events.first - rest.days, events.last - rest.days)
+  }
+
+  claim if result is some((first, last)) { first <= last }
   claim every birth: i128 {
-    (result.0 <= birth <= result.1)
+    (result is some((first, last)) and first <= birth <= last)
       == any event in events.first..events.last + 1 { @holds(birth, event) }
   }
 
@@ -175,7 +179,9 @@ internal fn Age.births(self, events: Run) -> (i128, i128) {
     months = i128(@least) * 12 + rest.months
     completed = events.first - rest.days
     too_old = max(last_birth(completed - 1, months), last_birth(events.first, months + 1))
-    return (too_old + 1, last_birth(completed, months))
+    youngest = last_birth(completed, months)
+    if too_old >= youngest { return none }
+    return (too_old + 1, youngest + (events.last - events.first))
   }
 
   (@unit.last_birth(events.first, i128(@greatest) + 1) + 1, @unit.last_birth(events.last, @least))

@@ -7,6 +7,8 @@ import time { Date, DayNumber }
 const cycle_days = 146_097
 const cycle_months = 4800
 
+const shortest_month = 28
+
 // 1 January of the year 0, which begins month 0.
 const first_day = -719_528
 
@@ -43,7 +45,8 @@ pub fn first_event(birth: Int, months: Count) -> FarNumber {
   claim result == completion(birth, months)
 
   (month, days_in) = locate(birth)
-  min(start_of(month + months) + days_in, start_of(month + months + 1))
+  day = start_of(month + months) + days_in
+  if days_in < shortest_month { day } else { min(day, start_of(month + months + 1)) }
 }
 
 // Returns the last day of birth for someone who has completed this many months by the event.
@@ -51,7 +54,8 @@ pub fn last_birth(event: Int, months: Count) -> FarNumber {
   claim completion(result, months) <= event < completion(result + 1, months)
 
   (month, days_in) = locate(event)
-  min(start_of(month - months) + days_in, start_of(month - months + 1) - 1)
+  day = start_of(month - months) + days_in
+  if days_in < shortest_month { day } else { min(day, start_of(month - months + 1) - 1) }
 }
 
 // Returns how many months are completed by the event.
@@ -61,6 +65,22 @@ pub fn months_between(birth: DayNumber, event: DayNumber) -> Int {
   (from_month, from_days) = locate(birth)
   (to_month, to_days) = locate(event)
   to_month - from_month - if to_days < from_days { 1 } else { 0 }
+}
+
+// The 2nd to the 28th of a month are alike, since every month has those days, and none of them
+// stands in for a missing one.
+pub spec fn are_alike(first: Int, last: Int) -> Bool {
+  start = month_start(month_with(first))
+  first == last or start < first <= last < start + shortest_month
+}
+
+// Returns how many of the days that follow this one are like it.
+pub fn alike_after(day: Int) -> Int {
+  claim 0 <= result < shortest_month
+  claim every last in day..day + result + 1 { are_alike(day, last) }
+
+  (_, days_in) = locate(day)
+  if 0 < days_in < shortest_month { shortest_month - 1 - days_in } else { 0 }
 }
 
 // Returns a day's month, and how many days of that month come before it.

@@ -3,6 +3,7 @@
 import time { DayNumber }
 import ./ages { Age, Unit }
 import ./day_set { DaySet, Run }
+import ./months
 
 // Which of the two dates is being worked out from the other.
 pub type Sought = birth | event
@@ -32,10 +33,9 @@ pub fn days_sought(sought: Sought, age: Age, given: DaySet) -> DaySet? {
     while next <= run.last {
       decreases run.last - next
 
-      // A full age can leave gaps around the ends of months, so it takes one day at a time.
-      known = Run { first: next, last: if age.remainder is none { run.last } else { next } }
-      (first, last) = if sought is :birth { age.births(known) } else { age.events(known) }
-      if first <= last {
+      known = first_piece(sought, age, Run { first: next, last: run.last })
+      fitting = if sought is :birth { age.births(known) } else { age.events(known) }
+      if fitting is some((first, last)) {
         found.extend(Run { first: try in_calendar(first), last: try in_calendar(last) })
       }
 
@@ -44,6 +44,14 @@ pub fn days_sought(sought: Sought, age: Age, given: DaySet) -> DaySet? {
   }
 
   found
+}
+
+// Returns as much of the run as can be worked on at once. A full age can leave gaps around the ends
+// of months, so it takes those days one at a time.
+fn first_piece(sought: Sought, age: Age, run: Run) -> Run {
+  rest = age.remainder else return run
+  alike = months.alike_after(if sought is :birth { run.first - rest.days } else { run.first })
+  Run { first: run.first, last: min(run.first + alike, run.last) }
 }
 
 fn in_calendar(day: i128) -> DayNumber? { DayNumber.of(try Int.of(day)) }

@@ -1,5 +1,5 @@
 // Runs the widest and the most broken-up dates that the calendar allows through each operation.
-import partial_dates { Account, PartialDate }
+import partial_dates { Account, Age, PartialDate }
 
 fn check(holds: Bool, what: Str) {
   if not holds { panic("wrong for the whole calendar: {what}") }
@@ -36,4 +36,10 @@ fn main() {
       == "a day from 19 February to 21 March in the years 0001 to 9998 (only 309,938 of those 312,362 days are possible)",
     "a description that isn't exact",
   )
+
+  check(thursdays.event_at_age(Age(1, :days)) == fridays, "an event from an age")
+  check(fridays.birth_if_aged(Age.full(0, 0, 1)) == thursdays, "a birth from a full age")
+  check(any_day.event_at_age(Age.full(0, 0, 0)) == any_day, "an event from a full age")
+  check(any_day.age_at(any_day, :years) == Age.range(0, 9999, :years), "an age in years")
+  check(fridays.age_at(thursdays, :days) == Age.range(6, 3_652_417, :days), "an age in days")
 }

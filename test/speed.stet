@@ -1,6 +1,7 @@
-// Checks that a date isn't made or described by going through each day that it spans. Times are
-// compared with one walk over the calendar, so that the machine's speed doesn't matter.
-import partial_dates { Account, PartialDate }
+// Checks that a date isn't made or described by going through each day that it spans, and that ages
+// are quick. Times are compared with one walk over the calendar, so that the machine's speed
+// doesn't matter.
+import partial_dates { Account, Age, PartialDate }
 import time { Date }
 
 fn walk_the_calendar() {
@@ -44,7 +45,30 @@ fn check_account(said: Account) {
   check_within(most_walks, "describing {said}, once shifted,", () => { _ = shifted.describe() })
 }
 
+fn check_ages(most_walks: F64, what: Str, date: PartialDate) {
+  for age in [Age(72, :years), Age(3, :days), Age.full(72, 3, 10), Age.full(72, 3, 30)] {
+    check_within(most_walks, "a birth from {what} at {age}", () => {
+      _ = date.birth_if_aged(age) catch e { panic("{e}") }
+    })
+
+    check_within(most_walks, "an event from {what} at {age}", () => {
+      _ = date.event_at_age(age) catch e { panic("{e}") }
+    })
+  }
+
+  check_within(most_walks, "an age from {what}", () => {
+    _ = date.age_at(date, :months) catch e { panic("{e}") }
+  })
+}
+
 fn main() {
+  // Four days of each week, in three stretches, are about as broken up as a date gets.
+  years = Account { earliest_year: 100, latest_year: 9900 }
+  six_days = date_of(Account { ..years, weekday: :friday }).event_at_age(Age.range(1, 6, :days))
+  four_days = six_days.combine(six_days.plus_days(2)).combine(six_days.plus_days(4))
+  check_ages(10.0, "every day", date_of(years))
+  check_ages(25.0, "four days of each week", four_days)
+
   june_1850 = Date { year: 1850, month: 6, day: 1 }
   check_within(2.0, "making and describing a date after 1850", () => {
     _ = date_of(Account { not_before: june_1850 }).describe()
