@@ -1,6 +1,8 @@
 // Counts completed months. Days and months are numbered here, and carry on past both ends of the
 // calendar. That's needed to tell a day that fits an age, but lies outside, from no day at all.
 
+part months_lemmas
+
 import time { Date, DayNumber }
 
 // The calendar repeats every 400 years.
@@ -19,6 +21,8 @@ pub type Count = i128 where 0 <= it <= 1 << 70
 // What it means to complete a number of months. That's on the birth's day of the month, or in a
 // month without that day, on the 1st of the next.
 pub spec fn completion(birth: Int, months: Int) -> Int {
+  opaque
+
   day_of_month = birth - month_start(month_with(birth)) + 1
   month = month_with(birth) + months
   length = month_start(month + 1) - month_start(month)
@@ -30,12 +34,16 @@ pub spec fn completion(birth: Int, months: Int) -> Int {
 }
 
 spec fn month_start(month: Int) -> Int {
+  opaque
+
   in_cycle = month.floor_mod(cycle_months)
   Date { year: in_cycle / 12, month: in_cycle % 12 + 1, day: 1 }.day_number()
     + month.floor_div(cycle_months) * cycle_days
 }
 
 spec fn month_with(day: Int) -> Int {
+  opaque
+
   twin = Date.from_day_number(first_day + (day - first_day).floor_mod(cycle_days))
   twin.year * 12 + twin.month - 1 + (day - first_day).floor_div(cycle_days) * cycle_months
 }
@@ -46,6 +54,7 @@ pub fn first_event(birth: Int, months: Count) -> FarNumber {
 
   (month, days_in) = locate(birth)
   day = start_of(month + months) + days_in
+  proof month_has_a_length(month + months)
   if days_in < shortest_month { day } else { min(day, start_of(month + months + 1)) }
 }
 
@@ -55,6 +64,7 @@ pub fn last_birth(event: Int, months: Count) -> FarNumber {
 
   (month, days_in) = locate(event)
   day = start_of(month - months) + days_in
+  proof last_birth_is_last(event, months)
   if days_in < shortest_month { day } else { min(day, start_of(month - months + 1) - 1) }
 }
 
@@ -64,7 +74,10 @@ pub fn months_between(birth: DayNumber, event: DayNumber) -> Int {
 
   (from_month, from_days) = locate(birth)
   (to_month, to_days) = locate(event)
-  to_month - from_month - if to_days < from_days { 1 } else { 0 }
+  months = to_month - from_month - if to_days < from_days { 1 } else { 0 }
+  proof completion_by_parts(birth, months, event)
+  proof completion_by_parts(birth, months + 1, event)
+  months
 }
 
 // The 2nd to the 28th of a month are alike, since every month has those days, and none of them
@@ -86,9 +99,12 @@ pub fn alike_after(day: Int) -> Int {
 // Returns a day's month, and how many days of that month come before it.
 fn locate(day: Int) -> (Int, Int) {
   claim result.0 == month_with(day) and result.1 == day - month_start(result.0)
+  claim 0 <= result.1 <= 30
 
   cycles = cycles_outside(i128(day) - first_day, cycle_days)
   twin = Date.from_day_number(DayNumber(day - cycles * cycle_days))
+  proof time.date_round_trip_from_day(day - cycles * cycle_days)
+  proof date_repeats(twin, cycles)
   (Int(cycles * cycle_months) + twin.year * 12 + twin.month - 1, twin.day - 1)
 }
 
