@@ -10,8 +10,9 @@ import time { Date, days_between }
 import ./core/account
 import ./core/ages
 import ./core/day_set { DaySet }
+import ./core/months
 import ./core/plain { is_plain }
-import ./core/reckoning { Sought }
+import ./core/reckoning { Sought, can_happen }
 import ./core/spans
 import ./words/english { Description }
 import ./words/limits { has_no_idle_limit }
@@ -251,44 +252,39 @@ fn PartialDate.work_out(self, sought: Sought, age: Age) -> PartialDate
 pub fn PartialDate.age_at(self, event: PartialDate, unit: Unit) -> Age fails Contradiction {
   claim fails == event.is_certainly_before(self)
   claim if succeeds { result.unit == unit and result.remainder is none }
-  claim if succeeds {
-    @could_have_completed(result.least, unit, event)
-      and @could_have_completed(result.greatest, unit, event)
-  }
-
+  claim if succeeds { can_happen(result.least, unit, @days, event.days) }
+  claim if succeeds { can_happen(result.greatest, unit, @days, event.days) }
   claim if succeeds {
     every count: Int {
-      if @could_have_completed(count, unit, event) { result.least <= count <= result.greatest }
+      if can_happen(count, unit, @days, event.days) { result.least <= count <= result.greatest }
     }
   }
 
   reckoning.age_range(@days, event.days, unit) else fail Contradiction {}
 }
 
-// Whether someone born on this date could have completed just this many units at the event.
-spec fn PartialDate.could_have_completed(self, count: Int, unit: Unit, event: PartialDate) -> Bool {
-  any born: Date {
-    any day: Date {
-      @could_be(born)
-        and event.could_be(day)
-        and born <= day
-        and unit.completion(born.day_number(), count)
-          <= day.day_number()
-          < unit.completion(born.day_number(), count + 1)
-    }
-  }
-}
-
 spec fn is_aged(age: Age, birth: Date, event: Date) -> Bool {
   age.holds(birth.day_number(), event.day_number())
+}
+
+// Nobody has an age before their birth, and an age in years is never a year out.
+pub proof fn ages_go_by_birthdays(age: Age, birth: Date, event: Date) {
+  spec has_had_birthday = (birth.month, birth.day) <= (event.month, event.day)
+  spec years = event.year - birth.year - if has_had_birthday { 0 } else { 1 }
+  claim if is_aged(age, birth, event) { birth <= event }
+  claim if age.unit is :years and age.remainder is none {
+    is_aged(age, birth, event) == (age.least <= years <= age.greatest)
+  }
+
+  months.completion_by_dates(birth, age.least, event)
+  months.completion_by_dates(birth, 12 * age.least + (age.remainder?.months else 0), event)
+  months.completion_by_dates(birth, 12 * (age.greatest + 1), event)
 }
 
 // Whether a day outside the calendar makes the age true with a possible day of this date.
 spec fn PartialDate.reaches_outside(self, sought: Sought, age: Age) -> Bool {
   any day: i128 {
-    not day_set.is_in_calendar(day) and any known: Date {
-      @could_be(known) and sought.fits(day, age, known.day_number())
-    }
+    not day_set.is_in_calendar(day) and sought.fits_any(day, age, @days)
   }
 }
 

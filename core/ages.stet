@@ -1,5 +1,7 @@
 // An age, as a source gives it or as two dates allow it.
 
+part ages_lemmas
+
 import time { DayNumber }
 import ./day_set { Run }
 import ./months as month_counting {
@@ -24,6 +26,11 @@ pub spec fn Unit.completion(self, birth: Int, count: Int) -> Int {
   }
 }
 
+// Whether someone has completed just this many units on the day of the event.
+pub spec fn Unit.counts(self, count: Int, birth: Int, event: Int) -> Bool {
+  birth <= event and @completion(birth, count) <= event < @completion(birth, count + 1)
+}
+
 fn Unit.first_event(self, birth: DayNumber, count: i128) -> FarNumber {
   proved require 0 <= count <= 1 << 63
   claim result == @completion(birth, count)
@@ -41,10 +48,16 @@ fn Unit.last_birth(self, event: DayNumber, count: i128) -> FarNumber {
 // Returns how many units are completed by the event.
 internal fn Unit.completed(self, birth: DayNumber, event: DayNumber) -> Int {
   proved require birth <= event
-  claim result >= 0
-  claim every count: Int { (count <= result) == (@completion(birth, count) <= event) }
+  claim result >= 0 and @counts(result, birth, event)
 
-  (if @is_in_months { months_between(birth, event) } else { event - birth }) / @size
+  if not @is_in_months { return (event - birth) / @size }
+  months = months_between(birth, event)
+  proof month_counting.no_months_at_birth(birth)
+  proof units_rise(:months, birth, months + 1, birth, 0)
+  count = months / @size
+  proof units_rise(:months, birth, count * @size, birth, months)
+  proof units_rise(:months, birth, months + 1, birth, (count + 1) * @size)
+  count
 }
 
 // From `least` to `greatest` completed units, including both. A full age is one number of years,
@@ -150,6 +163,12 @@ internal fn Age.events(self, births: Run) -> (i128, i128)? {
   claim every event: i128 {
     (result is some((first, last)) and first <= event <= last)
       == any birth in births.first..births.last + 1 { @holds(birth, event) }
+  } by {
+    if @remainder is some(rest) {
+      events_of_a_full_age(self, rest, births.first, births.last, event)
+    } else {
+      events_of_a_range(self, births.first, births.last, event)
+    }
   }
 
   if @remainder is some(rest) {
@@ -159,6 +178,7 @@ internal fn Age.events(self, births: Run) -> (i128, i128)? {
     return (day, day + (births.last - births.first))
   }
 
+  proof units_rise(@unit, births.first, @least, births.last, @greatest + 1)
   (@unit.first_event(births.first, @least), @unit.first_event(births.last, i128(@greatest) + 1) - 1)
 }
 
@@ -180,11 +200,34 @@ internal fn Age.births(self, events: Run) -> (i128, i128)? {
     completed = events.first - rest.days
     too_old = max(last_birth(completed - 1, months), last_birth(events.first, months + 1))
     youngest = last_birth(completed, months)
+    prove every birth: i128 {
+      (too_old < youngest and too_old < birth <= youngest + events.last - events.first)
+        == any event in events.first..events.last + 1 { @holds(birth, event) }
+    } by {
+      if events.first < events.last {
+        births_of_like_days(completed, events.last - rest.days, months, youngest, birth)
+      }
+
+      day = completion(birth, months) + rest.days
+      prove (too_old < youngest and too_old < birth <= youngest + events.last - events.first)
+        == (events.first <= day <= events.last and @holds(birth, day))
+    }
+
     if too_old >= youngest { return none }
     return (too_old + 1, youngest + (events.last - events.first))
   }
 
-  (@unit.last_birth(events.first, i128(@greatest) + 1) + 1, @unit.last_birth(events.last, @least))
+  too_old = @unit.last_birth(events.first, i128(@greatest) + 1)
+  youngest = @unit.last_birth(events.last, @least)
+  proof next_birth_keeps_up(@unit, too_old, @least, @greatest + 1)
+  prove every birth: i128 {
+    (too_old < birth <= youngest)
+      == any event in events.first..events.last + 1 { @holds(birth, event) }
+  } by {
+    births_of_a_range(self, events.first, events.last, birth)
+  }
+
+  (too_old + 1, youngest)
 }
 
 pub Age is Shown {

@@ -61,6 +61,13 @@ pub fn first_event(birth: Int, months: Count) -> FarNumber {
 // Returns the last day of birth for someone who has completed this many months by the event.
 pub fn last_birth(event: Int, months: Count) -> FarNumber {
   claim completion(result, months) <= event < completion(result + 1, months)
+  claim every birth: i128 { (birth <= result) == (completion(birth, months) <= event) } by {
+    if birth <= result {
+      completion_rises(birth, months, result, months)
+    } else {
+      completion_rises(result + 1, months, birth, months)
+    }
+  }
 
   (month, days_in) = locate(event)
   day = start_of(month - months) + days_in

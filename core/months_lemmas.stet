@@ -127,29 +127,27 @@ pub proof fn alike_days_move_together(first: Int, last: Int, day: Int, months: I
 }
 
 // Several days that are alike complete the months of as many births, which are alike too.
-pub proof fn alike_days_have_alike_births(birth: Int, months: Int, others: Int) {
-  spec first = completion(birth, months)
+pub proof fn alike_days_have_alike_births(first: Int, last: Int, months: Int, birth: Int) {
+  require first < last and are_alike(first, last)
+  require completion(birth, months) <= first < completion(birth + 1, months)
 
-  require others > 0 and are_alike(first, first + others)
+  spec next = birth + last - first + 1
+  claim are_alike(birth, next - 1) and completion(birth, months) == first
+  claim completion(birth - 1, months) < first and last < completion(next, months)
 
-  claim are_alike(birth, birth + others)
-  claim completion(birth - 1, months) < first
-  claim completion(birth + others + 1, months) > first + others
-
-  month = month_with(birth)
+  month = month_with(first) - months
   month_has_a_length(month_with(first))
   day_is_in_one_month(first - 1, month_with(first))
-  day_is_in_one_month(first + others, month_with(first))
-  completion_by_parts(birth, months, first)
-  completion_by_parts(birth, months, first - 1)
+  day_is_in_one_month(last, month_with(first))
+  last_birth_is_last(first - 1, months)
+  last_birth_is_last(first, months)
+  last_birth_is_last(last, months)
 
-  next = birth + others + 1
-  month_has_a_length(month)
-  month_has_a_length(month + 1)
-  day_is_in_one_month(birth - 1, month)
-  day_is_in_one_month(next, if next < month_start(month + 1) { month } else { month + 1 })
-  completion_by_parts(birth - 1, months, first - 1)
-  completion_by_parts(next, months, first + others)
+  twin = month_start(month) + days_into_month(first)
+  if birth < twin { completion_rises(birth + 1, months, twin, months) }
+  if twin < birth { completion_rises(twin + 1, months, birth, months) }
+  prove birth == twin
+  day_is_in_one_month(birth, month)
 }
 
 proof fn last_birth_is_last(event: Int, months: Int) {
