@@ -2,7 +2,7 @@
 
 A Stet package for dates with missing digits, vague seasons or bounds, such as "some March in the
 1920s". A `PartialDate` is the exact set of days that remain possible, and it stays exact as you
-combine, shift and compare it.
+combine, shift and compare it, or work with ages.
 
 Add it to your project with `stet add PATH_TO_THIS_FOLDER local/partial_dates`.
 
@@ -69,14 +69,14 @@ Give an `Account` the parts that you know, and leave out the rest. A possible da
 Two dates are always taken to be independent. So `a.days_until(a.plus_days(10))` is a range, and
 not just 10, unless a is a single day.
 
-Dates, orders, times between dates and failures all print as English. A date's description is made
+Dates, ages, orders, times between dates and failures all print as English. A date's description is made
 from its possible days, and never rules one out. If its words allow other days too, it says so:
 
     a day from 19 February to 21 March in the 1920s (only 310 of those 313 days are possible)
 
-A date that was made from accounts and never shifted is described exactly, with one exception. That's
-an account of a season across New Year, with no digit of the month, whose year has a `?` before a
-known digit. It may carry the remark, and so may what's combined from it. Winter in `"19?5"` is:
+A date that was made from accounts, with no shift or age, is described exactly, with one exception.
+That's an account of a season across New Year, with no digit of the month, whose year has a `?` before
+a known digit. It may carry the remark, and so may what's combined from it. Winter in `"19?5"` is:
 
     a day in January, February or December in the years 1904 to 1996 (only 1,805 of those 8,394 days are possible)
 
@@ -88,7 +88,45 @@ keep their limits.
 Making or describing a date takes time in proportion to the years that it spans. A date with only
 one bound spans most of the calendar, unless it has an outer range. Describing takes about 3 ms for a
 century. For the whole calendar it takes about 25 ms, or up to 150 ms with a weekday or a day of the
-month. The other calls take a few milliseconds at most, apart from listing millions of days.
+month. The other calls above take a few milliseconds at most, apart from listing millions of days.
+
+## Working with ages
+```stet
+death = PartialDate(Account { year: "1923", month: "03" })
+birth = death.birth_if_aged(Age(72, :years))           // a day from 2 March 1850 to 31 March 1851
+baptism = birth.event_at_age(Age.range(2, 6, :weeks))  // a day from 16 March 1850 to 18 May 1851
+age = birth.age_at(death, :years)                      // 71 to 73 years
+```
+
+| Call | What it gives |
+|-|-|
+| `Age(72, :years)` | A whole number of `:years`, `:months`, `:weeks` or `:days`. |
+| `Age.range(40, 44, :years)` | A range in one unit, including both ends. |
+| `Age.full(72, 3, 10)` | A full age, as on a gravestone: years, months (0 to 11) and days (0 to 30). |
+| `event.birth_if_aged(age)` | When the birth was. |
+| `birth.event_at_age(age)` | When the event was. |
+| `birth.age_at(event, unit)` | An age from the least to the greatest, among pairs of possible days whose birth is no later than their event. It fails with `Contradiction` if there's no such pair. |
+| `age.least`, `age.greatest`, `age.unit` | An age's numbers and unit. A full age has its years there, and its `months` and `days` in `age.remainder`. |
+
+Making an age fails with `BadAge`, which says what's wrong, for a negative number, a backwards range or
+a full age beyond those limits. There's no other upper limit.
+
+A birth or an event that's worked out is an ordinary date. Gaps between possible days stay, unless the
+age bridges them. The call fails with `OutsideCalendar` if a day that fits would fall outside the years
+0 to 9999, and with `Contradiction` if no day fits, as can happen with a full age. Dates are still
+independent, so asking for the age back may give a wider one.
+
+- **Only completed units count.** Someone is 0 days old on the day of birth, and has no age before it.
+  Seven days complete a week, and twelve months a year. So "72 years" lasts from the 72nd birthday to
+  the eve of the 73rd.
+- **A month is completed on the birth's day of the month,** or, in a month without that day, on the 1st
+  of the next.
+- **A full age's days count from when the last month was completed,** or from birth if none was.
+  **A source that counted otherwise may be a few days out,** such as one that took every month for 30
+  days.
+
+Each question takes about 0.1 s at most for a date that spans the calendar, even with a weekday. One
+that's broken into over a million stretches takes up to 0.3 s.
 
 ## What's proved
 For every input:
@@ -102,6 +140,14 @@ For every input:
   other answers of `compared_with` and `could_be_before` are exact too.
 - The time between any two possible days is within the least and the greatest, and some pair of days
   reaches each of those, for both `days_until` and `days_apart`.
+- An age is refused exactly when it has a negative number, is a backwards range, or is a full age beyond
+  its limits. Otherwise it holds the numbers that you gave.
+- A birth or an event that's worked out from an age has exactly the days that make that age true with
+  some possible day of the given date. It fails with `OutsideCalendar` exactly when such a day is
+  outside the calendar, and with `Contradiction` exactly when there's none.
+- The least and the greatest age between two dates can both happen, and no possible age lies outside
+  them. `age_at` fails exactly when the event is certainly before the birth.
+- No age is true before birth, and a number or a range of years goes by the birthdays that have come.
 - `earliest` and `latest` are the first and the last possible day. `possible_days` lists each one
   once, in order, and `day_count` is the length of that list.
 - Two dates are `==` exactly when they have the same possible days.
@@ -112,7 +158,7 @@ the remark "only N of those M days are possible". For every date:
 - Each possible day fits all the phrases, whether they give a pattern or name days outright.
 - It has the remark exactly when some other day fits them too. N is then the number of possible days,
   and M is the number of days that fit.
-- It has no remark if the date was made from any number of accounts and never shifted, apart from
+- It has no remark if the date was made from any number of accounts, with no shift or age, apart from
   the exception above for those like winter in `"19?5"`.
 - It has no remark if its days lie in three stretches or fewer. Three days or fewer are named one by
   one.
@@ -122,7 +168,8 @@ the remark "only N of those M days are possible". For every date:
 ### Where the proofs stop
 - **At the phrases, and not their letters.** `Phrase.allows` in words/phrases.stet says which days
   each phrase stands for. That the English says the same to a reader is only tested.
-- **At Stet's calendar.** The proofs take leap years and weekdays from Stet's `time` module.
+- **At Stet's calendar.** The proofs take leap years and weekdays from Stet's `time` module. Outside
+  the years 0 to 9999, they take its calendar to repeat every 400 years.
 
 The facts that a pattern might state are checked against every possible day on each call, and it's
 proved that only those that pass are used.
@@ -133,10 +180,10 @@ proved that only those that pass are used.
   days, and compare those with the possible ones.
 - Which of several true wordings is chosen, and how closely an inexact one fits. That includes which
   descriptions keep their limits.
-- The words for orders, times and failures.
-- How long it takes to make or describe a date.
+- The words for ages, orders, times and failures, and which fault a `BadAge` names.
+- How long it takes to make or describe a date, or to work with an age.
 
 The tests also compare the package with a plain model that has a calendar of its own. They draw
 accounts from the whole calendar, and most often from its two ends and from around the years 100,
 1000, 1900 and 2000. Those span up to five centuries, and are shifted by any distance. A few fixed
-ones span the whole calendar.
+ones span the whole calendar. The model counts ages of up to about 120 years, by trying pairs of days.

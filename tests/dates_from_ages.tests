@@ -14,6 +14,14 @@ test "a death and a census each give a birth, and those combine" {
   expect by_death.combine(by_census).day_count() == 362
 }
 
+test "a date from an age can be shifted, compared and used with another age" {
+  birth = march("1923").birth_if_aged(Age(72, :years))
+  expect birth.plus_days(1) == between("1850-03-03", "1851-04-01")
+  expect birth.is_certainly_before(march("1923"))
+  expect birth.event_at_age(Age.range(2, 6, :weeks)).describe()
+    == "a day from 16 March 1850 to 18 May 1851"
+}
+
 test "a range of ages includes both its ends" {
   birth = exactly("1841-06-06").birth_if_aged(Age.range(40, 44, :years))
   expect birth.day_count() == 1825
