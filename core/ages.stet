@@ -52,8 +52,6 @@ internal fn Unit.completed(self, birth: DayNumber, event: DayNumber) -> Int {
 
   if not @is_in_months { return (event - birth) / @size }
   months = months_between(birth, event)
-  proof month_counting.no_months_at_birth(birth)
-  proof units_rise(:months, birth, months + 1, birth, 0)
   count = months / @size
   proof units_rise(:months, birth, count * @size, birth, months)
   proof units_rise(:months, birth, months + 1, birth, (count + 1) * @size)

@@ -39,8 +39,6 @@ pub proof fn shorter_lives_count_less(
   require birth == event or (earlier <= birth and event <= later)
   claim count <= more
 
-  month_counting.no_months_at_birth(birth)
-  month_counting.no_months_at_birth(earlier)
   units_rise(unit, birth, 0, birth, count)
   units_rise(unit, earlier, more + 1, earlier, 0)
   units_rise(unit, earlier, more + 1, birth, count)
@@ -68,9 +66,6 @@ proof fn events_of_a_range(age: Age, first: Int, last: Int, event: Int) {
     == (age.unit.completion(first, age.least)
       <= event
       < age.unit.completion(last, age.greatest + 1))
-
-  prove age.holds(last, event)
-    == (age.unit.completion(last, age.least) <= event < age.unit.completion(last, age.greatest + 1))
 
   if first == last { return }
   events_of_a_range(age, first, last - 1, event)
@@ -104,8 +99,6 @@ proof fn events_of_a_full_age(age: Age, rest: Remainder, first: Int, last: Int, 
     month_counting.alike_days_move_together(first, last, birth, months)
     month_counting.alike_days_move_together(first, last, birth, months + 1)
   }
-
-  prove if is_met { age.holds(first + event - day, event) }
 }
 
 // `youngest` is the last birth to have completed the months by the first of several like days.

@@ -83,7 +83,6 @@ pub fn months_between(birth: DayNumber, event: DayNumber) -> Int {
   (to_month, to_days) = locate(event)
   months = to_month - from_month - if to_days < from_days { 1 } else { 0 }
   proof completion_by_parts(birth, months, event)
-  proof completion_by_parts(birth, months + 1, event)
   months
 }
 
@@ -110,7 +109,6 @@ fn locate(day: Int) -> (Int, Int) {
 
   cycles = cycles_outside(i128(day) - first_day, cycle_days)
   twin = Date.from_day_number(DayNumber(day - cycles * cycle_days))
-  proof time.date_round_trip_from_day(day - cycles * cycle_days)
   proof date_repeats(twin, cycles)
   (Int(cycles * cycle_months) + twin.year * 12 + twin.month - 1, twin.day - 1)
 }

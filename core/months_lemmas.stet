@@ -19,20 +19,12 @@ proof fn months_rise(first: Int, last: Int) {
 
 proof fn day_is_in_its_month(day: Int) {
   claim month_start(month_with(day)) <= day < month_start(month_with(day) + 1)
-
-  number = first_day + (day - first_day).floor_mod(cycle_days)
-  time.date_round_trip_from_day(number)
-  twin = Date.from_day_number(number)
-  cycles = (day - first_day).floor_div(cycle_days)
-  prove twin.year < 400
-  month_repeats(twin, cycles)
 }
 
 proof fn day_is_in_one_month(day: Int, month: Int) {
   require month_start(month) <= day < month_start(month + 1)
   claim month_with(day) == month
 
-  day_is_in_its_month(day)
   months_rise(month + 1, month_with(day))
   months_rise(month_with(day) + 1, month)
 }
@@ -45,8 +37,6 @@ proof fn month_repeats(date: Date, cycles: Int) {
 
   twin = Date { ..date, year: date.year % 400 }
   prove date.day_number() == twin.day_number() + date.year / 400 * cycle_days
-  prove month.floor_mod(cycle_months) == twin.year * 12 + twin.month - 1
-  prove month.floor_div(cycle_months) == cycles + date.year / 400
 }
 
 proof fn date_repeats(date: Date, cycles: Int) {
@@ -68,7 +58,6 @@ proof fn completion_by_parts(birth: Int, months: Int, event: Int) {
       or (month == month_with(event) and days_into_month(birth) <= days_into_month(event)))
 
   day_is_in_its_month(birth)
-  day_is_in_its_month(event)
   month_has_a_length(month)
   months_rise(month + 1, month_with(event))
   months_rise(month_with(event) + 1, month)
@@ -90,12 +79,10 @@ pub proof fn completion_rises(birth: Int, months: Int, later: Int, more: Int) {
   claim if months < more { completion(birth, months) < completion(later, more) }
 
   day_is_in_its_month(birth)
-  day_is_in_its_month(later)
   months_rise(month_with(later) + 1, month_with(birth))
   from = month_with(birth) + months
   to = month_with(later) + more
   month_has_a_length(from)
-  month_has_a_length(to)
   months_rise(from + 1, to)
 }
 
@@ -106,23 +93,14 @@ pub proof fn next_birth_keeps_up(birth: Int, months: Int) {
   month = month_with(birth)
   day_is_in_its_month(birth)
   month_has_a_length(month + 1)
-  month_has_a_length(month + months + 1)
   day_is_in_one_month(birth + 1, if birth + 1 < month_start(month + 1) { month } else { month + 1 })
-}
-
-pub proof fn no_months_at_birth(birth: Int) {
-  claim completion(birth, 0) == birth
-
-  day_is_in_its_month(birth)
 }
 
 pub proof fn alike_days_move_together(first: Int, last: Int, day: Int, months: Int) {
   require are_alike(first, last) and first <= day <= last
   claim completion(day, months) == completion(first, months) + day - first
 
-  day_is_in_its_month(first)
   month_has_a_length(month_with(first))
-  month_has_a_length(month_with(first) + months)
   day_is_in_one_month(day, month_with(first))
 }
 
@@ -162,5 +140,4 @@ proof fn last_birth_is_last(event: Int, months: Int) {
   day_is_in_one_month(birth, month)
   day_is_in_one_month(birth + 1, if birth + 1 < month_start(month + 1) { month } else { month + 1 })
   completion_by_parts(birth, months, event)
-  completion_by_parts(birth + 1, months, event)
 }

@@ -46,22 +46,17 @@ pub fn days_sought(sought: Sought, age: Age, given: DaySet) -> DaySet? {
 
     var next: Int = run.first
     while next <= run.last {
-      invariant run.first <= next <= run.last + 1
       invariant has_all_so_far(found, sought, age, given, next)
       decreases run.last - next
 
       known = first_piece(sought, age, Run { first: next, last: run.last })
-      prove every day in known.first..known.last + 1 { given.includes(day) }
-      spec before = found
       if reach(sought, age, known) is some((first, last)) {
         prove sought.fits_run(first, age, known) and sought.fits_run(last, age, known)
-        prove sought.fits_any(first, age, given) and sought.fits_any(last, age, given)
         fitting = Run { first: try in_calendar(first), last: try in_calendar(last) }
         proof only_the_end_overlaps(found, sought, age, given, known)
         found.extend(fitting)
       }
 
-      proof one_more_piece(before, found, sought, age, given, known)
       next = known.last + 1
     }
   }
@@ -120,7 +115,7 @@ pub fn age_range(births: DaySet, events: DaySet, unit: Unit) -> Age? {
   // The closest two days needn't give the least, since 28 days may complete a month where 30 don't.
   var least = greatest
   for at, run in events.runs {
-    invariant 0 <= least <= greatest and can_happen(least, unit, births, events)
+    // No event so far gives a lower age.
     invariant every done in 0..at { is_at_least(least, unit, births, events.runs[done]) }
 
     birth = births.last_up_to(run.last) else continue

@@ -22,7 +22,6 @@ proof fn dates_or_their_numbers(sought: Sought, age: Age, given: DaySet) {
     }
   } by {
     time.date_round_trip_from_day(known)
-    prove sought.fits(day, age, Date.from_day_number(known).day_number())
   }
 }
 
@@ -44,6 +43,7 @@ proof fn only_the_end_overlaps(found: DaySet, sought: Sought, age: Age, given: D
         }
       }
     } by {
+      // The given day that found `later` has found this day too, whichever date is sought.
       if sought is :birth {
         ages.pairs_can_swap(age, day, known, later, earlier)
       } else {
@@ -51,23 +51,6 @@ proof fn only_the_end_overlaps(found: DaySet, sought: Sought, age: Age, given: D
       }
     }
   }
-}
-
-proof fn one_more_piece(
-  before: DaySet,
-  found: DaySet,
-  sought: Sought,
-  age: Age,
-  given: DaySet,
-  run: Run,
-) {
-  require has_all_so_far(before, sought, age, given, run.first)
-  require every day in run.first..run.last + 1 { given.includes(day) }
-  require every day: i128 {
-    found.includes(day) == (before.includes(day) or sought.fits_run(day, age, run))
-  }
-
-  claim has_all_so_far(found, sought, age, given, run.last + 1)
 }
 
 // Whether nobody born on one of these days is younger than this on a day of the run.
@@ -94,11 +77,6 @@ proof fn pair_can_happen(
 
   time.date_round_trip_from_day(birth)
   time.date_round_trip_from_day(event)
-  prove unit.counts(
-    count,
-    Date.from_day_number(birth).day_number(),
-    Date.from_day_number(event).day_number(),
-  )
 }
 
 proof fn latest_birth_is_youngest(
