@@ -1,9 +1,11 @@
 # Notes
 
 ## Open questions about the spec
-- **Is a full age that no day fits a contradiction, even if it reaches outside the calendar?** It's
-  taken for one, with leap years carrying on as usual. So a birth on 1 February 9999 at 1 year,
-  0 months and 30 days is a `Contradiction`, and at 1 year, 0 months and 28 days is `OutsideCalendar`.
+- **Should a season across New Year be named beside a single year or a year's form?** It isn't, though
+  the ticket's wording would name it. As in an account, "a day in winter in 1920" allows both winters
+  whole, which is 181 days, where "a day in January, February or December in 1920" allows 91. With the
+  rest kept word for word, the remark would be missing, or its count wrong, against rule 6. So the months
+  stay there. The other way is to name the season, and add "(only 91 of those 181 days are possible)".
 
 ## Rules that must always hold
 1. A date's possible days are exactly the real days that fit all that I said about it. A year never
@@ -21,9 +23,13 @@
    of the date that I gave.
 8. The least and the greatest age that I'm told can both really happen, and no possible age lies
    outside them.
+9. A season's name only ever stands in place of its own three months, in the hemisphere that I chose.
+10. The usual description, which is also how a date prints, never names a season.
 
 ## Other rules that a user would notice
-- A description names months and never a season, since readers take seasons in different ways.
+- A description for a hemisphere is the usual one, with a season's name where that says "in" and just
+  the season's three months, apart from the open question above. Its words mean what they do in an
+  account.
 - The description of an account, or of several that were combined, allows exactly its possible days
   if nothing was shifted or worked out from an age. README.md gives the one exception.
 - Up to three possible days are named one by one. Up to three stretches of days are too, where
@@ -34,3 +40,5 @@
 - A description writes a year with four digits, and says "the years 1900 to 1909" and not "the 1900s".
 - A month or a day that's well written but doesn't exist, such as the month "13", is a
   `Contradiction`, and not `BadDigits`.
+- A full age that no day fits is a `Contradiction`, even if it reaches outside the calendar. So a birth
+  on 1 February 9999 at 1 year, 0 months and 30 days is one, and with 28 days is `OutsideCalendar`.
