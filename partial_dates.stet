@@ -17,6 +17,7 @@ import ./core/spans
 import ./words/english { Description }
 import ./words/limits { has_no_idle_limit }
 import ./words/phrases { all_allow }
+import ./words/seasons
 
 pub type Days = spans.Days
 
@@ -161,6 +162,18 @@ fn PartialDate.description(self) -> Description {
   claim has_no_idle_limit(result.phrases)
 
   Description.of(@days)
+}
+
+// Describes the date as `describe` does, but with this hemisphere's name for a season where that
+// says "in" and just its three months, as in "a day in summer in 1924". December to February stay
+// as months beside a single year or a year's form, where their season would allow more days.
+pub fn PartialDate.describe_with_seasons(self, hemisphere: Hemisphere) -> Text {
+  @description_with_seasons(hemisphere).words()
+}
+
+fn PartialDate.description_with_seasons(self, hemisphere: Hemisphere) -> Description {
+  usual = @description()
+  Description { ..usual, phrases: seasons.with_seasons(usual.phrases, hemisphere) }
 }
 
 pub PartialDate is Shown {

@@ -42,7 +42,7 @@ pub table Weekday | number: Int | title: Str {
 pub type Season = spring | summer | autumn | winter
 pub type Hemisphere = northern | southern
 
-table season_of(month: Month, hemisphere: Hemisphere) -> Season {
+pub table season_of(month: Month, hemisphere: Hemisphere) -> Season {
   3..=5        | :northern => :spring
   6..=8        | :northern => :summer
   9..=11       | :northern => :autumn
@@ -102,7 +102,7 @@ pub spec fn Account.other_parts_allow(self, date: Date) -> Bool {
 }
 
 // Seasons are three months each. Spring begins with March in the north, and September in the south.
-spec fn is_in_season(month: Int, season: Season, hemisphere: Hemisphere) -> Bool {
+pub spec fn is_in_season(month: Int, season: Season, hemisphere: Hemisphere) -> Bool {
   spring_begins = if hemisphere is :northern { 3 } else { 9 }
   (month + 12 - spring_begins) % 12 / 3 == Int(season)
 }

@@ -1,8 +1,7 @@
-// The phrases that a description is made of, what each one means, and how it's spelled. They name
-// months and never seasons, which readers take in different ways.
+// The phrases that a description is made of, what each one means, and how it's spelled.
 
 import time { Date, Day, Month, Year, month_names }
-import ../core/account { Weekday }
+import ../core/account { Hemisphere, Season, Weekday, is_in_season }
 import ../core/digits { could_spell }
 import ./facts { MonthDay }
 
@@ -17,6 +16,7 @@ pub type Phrase =
   | of_a_month
   | of_months(List<Month>)           // of March or April
   | in_months(List<(Month, Month)>)  // in January to September
+  | in_season(Season, Hemisphere)    // in summer
   | comma
   | parts_of_year(List<(MonthDay, MonthDay)>)  // from 11 March to 10 April
   | year(Year)                                 // 1923
@@ -47,6 +47,7 @@ pub spec fn Phrase.allows(self, date: Date) -> Bool {
     :day_range(first, last) => first <= date.day <= last
     :of_months(months) => months.has(date.month)
     :in_months(ranges) => any range in ranges { range.0 <= date.month <= range.1 }
+    :in_season(season, hemisphere) => is_in_season(date.month, season, hemisphere)
     :parts_of_year(parts) => {
       day = (date.month, date.day)
       any part in parts { part.0 <= day <= part.1 }
@@ -78,6 +79,7 @@ fn words_of(phrase: Phrase) -> Text {
     :of_a_month => " of a month"
     :of_months(months) => " of {alternatives(months.map(month_name))}"
     :in_months(months) => " in {ranges_words(months, month_name)}"
+    :in_season(season, _) => " in {season.name}"
     :comma => ","
     :parts_of_year(parts) => " {alternatives(parts.map(part_of_year_words))}"
     :year(year) => " {year_words(year)}"

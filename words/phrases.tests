@@ -49,6 +49,12 @@ test "each weekday has its name" {
     == "a Monday, a Tuesday, a Wednesday, a Thursday, a Friday, a Saturday, a Sunday"
 }
 
+test "each season has its name" {
+  hemisphere = each(Hemisphere.all)
+  expect spell(Season.all.map(season => Phrase.in_season(season, hemisphere)))
+    == " in spring in summer in autumn in winter"
+}
+
 test "each month has its name" {
   var names = List<Text>()
   for month in 1..=12 { names.push(month_name(month)) }
