@@ -28,6 +28,10 @@ fn main() {
     winters.combine(fridays).describe() == "a Friday in January, February or December in any year",
     "the description of winter Fridays",
   )
+  check(
+    winters.combine(fridays).describe_with_seasons(:southern) == "a Friday in summer in any year",
+    "the description of winter Fridays for the south",
+  )
 
   // 19 February isn't possible in any of the 2,424 leap years.
   marches = PartialDate(Account { earliest_year: 1, latest_year: 9998, month: "03" })

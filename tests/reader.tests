@@ -48,9 +48,10 @@ fn has_day(pattern: [Str], first_year: Int, last_year: Int, passes: fn(Day) -> B
 }
 
 // Returns the limits of the words, if they're just one range of years or of dates.
-fn read_range(words: [Str]) -> (Int?, Int?)? {
+pub fn read_range(words: [Str]) -> (Int?, Int?)? {
   match words {
-    ["in", "the", "years", from, "to", to] => (first_day_of(from), last_day_of(to))
+    ["in", "the", "years", from, "to", to] | ["from", from, "to", to] =>
+      (first_day_of(from), last_day_of(to))
     ["in", "the", decade] if decade.ends_with("0s") and not decade.ends_with("00s") =>
       (first_day_of(decade.trim_suffix("s")), last_day_of("{decade.trim_suffix("0s")}9"))
     ["in", year, "or", "later"] => (first_day_of(year), none)
