@@ -16,7 +16,7 @@ import ./core/reckoning { Sought, can_happen }
 import ./core/spans
 import ./words/english { Description }
 import ./words/limits { has_no_idle_limit }
-import ./words/phrases { all_allow }
+import ./words/phrases { all_allow, all_allow_as_account, names_no_season }
 import ./words/seasons
 
 pub type Days = spans.Days
@@ -161,6 +161,9 @@ fn PartialDate.description(self) -> Description {
   // A range only has a start, or an end, if that rules out a day.
   claim has_no_idle_limit(result.phrases)
 
+  // Readers take seasons in different ways, unless a hemisphere is chosen.
+  claim names_no_season(result.phrases)
+
   Description.of(@days)
 }
 
@@ -168,10 +171,20 @@ fn PartialDate.description(self) -> Description {
 // says "in" and just its three months, as in "a day in summer in 1924". December to February stay
 // as months beside a single year or a year's form, where their season would allow more days.
 pub fn PartialDate.describe_with_seasons(self, hemisphere: Hemisphere) -> Text {
+  claim result == @description_with_seasons(hemisphere).words()
+
   @description_with_seasons(hemisphere).words()
 }
 
 fn PartialDate.description_with_seasons(self, hemisphere: Hemisphere) -> Description {
+  claim seasons.has_seasons_for_months(result.phrases, @description().phrases, hemisphere)
+  claim result.remark == @description().remark
+
+  // A reader is left with the same days, so none is ruled out, and the remark is still right.
+  claim every day: Date {
+    all_allow_as_account(result.phrases, day) == all_allow(@description().phrases, day)
+  }
+
   usual = @description()
   Description { ..usual, phrases: seasons.with_seasons(usual.phrases, hemisphere) }
 }

@@ -8,7 +8,7 @@ import ../core/plain { is_plain }
 import ./facts { Fact, MonthDay }
 import ./limits { has_no_idle_limit, without_idle_limits }
 import ./outline { Outline }
-import ./phrases { Phrase, all_allow, spell }
+import ./phrases { Phrase, all_allow, names_no_season, spell }
 
 // Up to this many things are named one by one.
 const longest_list = 3
@@ -40,6 +40,7 @@ pub fn Description.of(days: DaySet) -> Description {
   claim if is_plain(days) or days.runs.size <= 3 { result.remark is none }
   claim if days.count() <= 3 { result.phrases == [:dates(days.dates())] }
   claim has_no_idle_limit(result.phrases)
+  claim names_no_season(result.phrases)
 
   count = days.count()
   if count <= longest_list { return Description { phrases: [:dates(days.dates())] } }
@@ -94,6 +95,7 @@ fn phrases_of(outline: Outline) -> List<Phrase> {
 
   claim every date: Date { all_allow(result, date) == outline.allows(date) }
   claim limits.is_pattern_then_limits(result, outline.facts_without_bounds())
+  claim names_no_season(result)
 
   clauses = clauses_of(outline.facts)
   beginning = days_and_months(clauses) + part_of_year(clauses)

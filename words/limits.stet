@@ -4,13 +4,14 @@
 import time { Date, Year }
 import ./facts { Fact }
 import ./outline { days_fitting }
-import ./phrases { Phrase, all_allow }
+import ./phrases { Phrase, all_allow, names_no_season }
 
 // Rewords the range that ends a description. `pattern` is what the phrases before it say.
 pub fn without_idle_limits(said: [Phrase], pattern: [Fact]) -> List<Phrase> {
   proved require is_pattern_then_limits(said, pattern)
   claim every date: Date { all_allow(result, date) == all_allow(said, date) }
   claim has_no_idle_limit(result)
+  claim if names_no_season(said) { names_no_season(result) }
 
   if said.any(phrase => phrase is :year_form(_)) { return said }
   end = said.size - 1

@@ -38,6 +38,36 @@ pub spec fn all_allow(phrases: [Phrase], date: Date) -> Bool {
   every phrase in phrases { phrase.allows(date) }
 }
 
+// The same, for phrases that may name a season. If it runs across New Year, a single year or a
+// year's form may be either of its two years, as in an account. Other limits apply to the day
+// itself.
+pub spec fn all_allow_as_account(phrases: [Phrase], date: Date) -> Bool {
+  other_year = if date.month == 12 { date.year + 1 } else { date.year - 1 }
+  every phrase in phrases {
+    phrase.allows(date) or (names_season_across_new_year(phrases) and phrase.names_year(other_year))
+  }
+}
+
+spec fn names_season_across_new_year(phrases: [Phrase]) -> Bool {
+  any phrase in phrases {
+    phrase is :in_season(season, hemisphere)
+      and is_in_season(12, season, hemisphere)
+      and is_in_season(1, season, hemisphere)
+  }
+}
+
+spec fn Phrase.names_year(self, year: Int) -> Bool {
+  match self {
+    :year(named) | :in_year(named) => named == year
+    :year_form(pattern) => 0 <= year <= 9999 and could_spell(pattern.bytes, year)
+    else => false
+  }
+}
+
+pub spec fn names_no_season(phrases: [Phrase]) -> Bool {
+  every phrase in phrases { phrase is not :in_season(_, _) }
+}
+
 pub spec fn Phrase.allows(self, date: Date) -> Bool {
   match self {
     :a_day | :on | :of_a_month | :comma | :in_any_year => true
