@@ -27,9 +27,6 @@
 10. The usual description, which is also how a date prints, never names a season.
 
 ## Other rules that a user would notice
-- A description for a hemisphere is the usual one, with a season's name where that says "in" and just
-  the season's three months, apart from the open question above. Its words mean what they do in an
-  account.
 - The description of an account, or of several that were combined, allows exactly its possible days
   if nothing was shifted or worked out from an age. README.md gives the one exception.
 - Up to three possible days are named one by one. Up to three stretches of days are too, where

@@ -63,7 +63,8 @@ Give an `Account` the parts that you know, and leave out the rest. A possible da
 | `a.days_apart(b)` | The `least` and `greatest` days between them, whichever comes first. |
 | `a.could_be(day)` | Whether a `time.Date` is possible. |
 | `a.earliest()`, `a.latest()`, `a.day_count()`, `a.possible_days()` | The possible days. |
-| `a.describe()` | The date in English. |
+| `a.describe()` | The date in English. It names months, and never a season. |
+| `a.describe_with_seasons(hemisphere)` | The same, with the seasons of `:northern` or `:southern`. See below. |
 | `a == b` | Whether they have the same possible days, which doesn't make them the same day. |
 
 Two dates are always taken to be independent. So `a.days_until(a.plus_days(10))` is a range, and
@@ -89,6 +90,26 @@ Making or describing a date takes time in proportion to the years that it spans.
 one bound spans most of the calendar, unless it has an outer range. Describing takes about 3 ms for a
 century. For the whole calendar it takes about 25 ms, or up to 150 ms with a weekday or a day of the
 month. The other calls above take a few milliseconds at most, apart from listing millions of days.
+
+## Saying the season
+```stet
+voyage = PartialDate(Account { year: "1924", season: :summer })
+Console.print(voyage.describe())                        // a day in June, July or August in 1924
+Console.print(voyage.describe_with_seasons(:northern))  // a day in summer in 1924
+Console.print(voyage.describe_with_seasons(:southern))  // a day in winter in 1924
+```
+
+Where the usual description says "in" and then just the three months of one season, this one gives the
+season's name, in the hemisphere that you choose. It doesn't matter how the date was made, or which
+hemisphere its account gave. The rest stays word for word, including any remark, and it takes as long.
+
+- **The words mean what they do in an account.** A single year or a year's form is the account's `year`,
+  a range of years or a decade is its outer range, and any other limits are its bounds.
+- **Months stay** after days of the month, as in "the 13th of June, July or August", and where they're
+  more or fewer than one season. So do named days, and stretches such as "from 2 June to 31 August".
+- **December to February also stay beside a single year or a year's form,** as in "a day in January,
+  February or December in 1920". Winter in 1920 would be both its winters, whole, and so would allow
+  days that the months don't. Beside any other limits they're named, as in "a day in winter in the 1920s".
 
 ## Working with ages
 ```stet
@@ -154,7 +175,7 @@ For every input:
 - No call panics, and each one ends, as long as there's enough memory.
 
 A description is a list of phrases, such as "a Tuesday", "in March" and "in the 1920s", and perhaps
-the remark "only N of those M days are possible". For every date:
+the remark "only N of those M days are possible". For every date's usual description:
 - Each possible day fits all the phrases, whether they give a pattern or name days outright.
 - It has the remark exactly when some other day fits them too. N is then the number of possible days,
   and M is the number of days that fit.
@@ -164,10 +185,19 @@ the remark "only N of those M days are possible". For every date:
   one.
 - Unless it gives a year's form, a range of years or of dates has a start or an end only if that rules
   out a day which the other phrases allow.
+- None of its phrases is a season.
+
+For every date's description with seasons, in either hemisphere:
+- A season takes the place of a phrase exactly when that's "in" and just the season's three months in
+  that hemisphere, unless they're December to February beside a single year or a year's form.
+- Its other phrases and its remark are the usual ones.
+- With its year taken as an account's, it allows exactly the days that the usual one does. So it rules
+  out no possible day, and its remark is still right.
 
 ### Where the proofs stop
 - **At the phrases, and not their letters.** `Phrase.allows` in words/phrases.stet says which days
-  each phrase stands for. That the English says the same to a reader is only tested.
+  each phrase stands for, and `all_allow_as_account` what a year means beside a season. That the English
+  says the same to a reader is only tested, and so is that a date prints as its usual description.
 - **At Stet's calendar.** The proofs take leap years and weekdays from Stet's `time` module. Outside
   the years 0 to 9999, they take its calendar to repeat every 400 years.
 
@@ -176,8 +206,9 @@ proved that only those that pass are used.
 
 ## What's only tested
 - Spelling the phrases and the remark, and joining them in an order that reads well. Each phrase,
-  weekday, month, ordinal and year is tested by itself. Other tests read whole descriptions back into
+  weekday, month, season, ordinal and year is tested by itself. Other tests read whole descriptions back into
   days, and compare those with the possible ones.
+- That December to February only stay as months where the season's name would allow other days.
 - Which of several true wordings is chosen, and how closely an inexact one fits. That includes which
   descriptions keep their limits.
 - The words for ages, orders, times and failures, and which fault a `BadAge` names.
