@@ -165,7 +165,7 @@ For every input:
   its limits. Otherwise it holds the numbers that you gave.
 - A birth or an event that's worked out from an age has exactly the days that make that age true with
   some possible day of the given date. It fails with `OutsideCalendar` exactly when such a day is
-  outside the calendar, and with `Contradiction` exactly when there's none.
+  outside the calendar, and with `Contradiction` exactly when no day, inside or outside, makes it true.
 - The least and the greatest age between two dates can both happen, and no possible age lies outside
   them. `age_at` fails exactly when the event is certainly before the birth.
 - No age is true before birth, and a number or a range of years goes by the birthdays that have come.
@@ -176,23 +176,24 @@ For every input:
 
 A description is a list of phrases, such as "a Tuesday", "in March" and "in the 1920s", and perhaps
 the remark "only N of those M days are possible". For every date's usual description:
-- Each possible day fits all the phrases, whether they give a pattern or name days outright.
+- Each possible day fits all the phrases.
 - It has the remark exactly when some other day fits them too. N is then the number of possible days,
   and M is the number of days that fit.
 - It has no remark if the date was made from any number of accounts, with no shift or age, apart from
   the exception above for those like winter in `"19?5"`.
-- It has no remark if its days lie in three stretches or fewer. Three days or fewer are named one by
-  one.
-- Unless it gives a year's form, a range of years or of dates has a start or an end only if that rules
-  out a day which the other phrases allow.
+- It has no remark if its days make up three unbroken stretches or fewer. Three days or fewer are named
+  one by one.
+- A range of years or of dates has a start or an end only if that rules out a day which the other
+  phrases allow. This doesn't apply beside a year's form, such as "a year of the form 19?5".
 - None of its phrases is a season.
 
 For every date's description with seasons, in either hemisphere:
-- A season takes the place of a phrase exactly when that's "in" and just the season's three months in
-  that hemisphere, unless they're December to February beside a single year or a year's form.
+- It names a season exactly where the usual one says "in" and just that season's three months, for that
+  hemisphere. The exception is December to February beside a single year or a year's form, which stay
+  as months.
 - Its other phrases and its remark are the usual ones.
-- With its year taken as an account's, it allows exactly the days that the usual one does. So it rules
-  out no possible day, and its remark is still right.
+- It allows exactly the days that the usual one does, if you read a season and a year as in an account.
+  So it rules out no possible day, and its remark is still right.
 
 ### Where the proofs stop
 - **At the phrases, and not their letters.** `Phrase.allows` in words/phrases.stet says which days
@@ -201,8 +202,8 @@ For every date's description with seasons, in either hemisphere:
 - **At Stet's calendar.** The proofs take leap years and weekdays from Stet's `time` module. Outside
   the years 0 to 9999, they take its calendar to repeat every 400 years.
 
-The facts that a pattern might state are checked against every possible day on each call, and it's
-proved that only those that pass are used.
+Before a description says something like "a Tuesday" or "in March", it checks that against every
+possible day, on each call. It's proved that it only says what passed.
 
 ## What's only tested
 - Spelling the phrases and the remark, and joining them in an order that reads well. Each phrase,
@@ -210,7 +211,8 @@ proved that only those that pass are used.
   days, and compare those with the possible ones.
 - That December to February only stay as months where the season's name would allow other days.
 - Which of several true wordings is chosen, and how closely an inexact one fits. That includes which
-  descriptions keep their limits.
+  descriptions keep their limits, and that summer in `"1924"` is given by its months and not as a
+  stretch of days, so that its season can be named.
 - The words for ages, orders, times and failures, and which fault a `BadAge` names.
 - How long it takes to make or describe a date, or to work with an age.
 
