@@ -34,3 +34,56 @@ Each of these is deliberate and follows README.md, but could surprise a user.
 5. **A shift of one day can lose a year's form from the words.** "19?5", a day later, is "a day in the
    years 1905 to 1996 (only 3,650 of those 33,603 days are possible)". That's true, and the date is still
    exact, but a catalog that keeps only the words has lost most of what was known.
+
+## 7 January 2027, at d4f9fe2: one bug, which stops a caller's release
+
+### Bug: a program that works out a birth or an event from an age can't be released
+**Input.** Make a project with `stet new DIR tool`, and delete its sample rules and tests. Add this
+package as README.md says, put this in src/main.stet, and run `stet release` (Stet 55).
+```stet
+import local/partial_dates { Account, Age, PartialDate }
+
+fn main() {
+  death = PartialDate(Account { year: "1923", month: "03" })
+  Console.print("{death.birth_if_aged(Age(72, :years))}")
+}
+```
+
+**The right answer** is a released program that prints "a day from 2 March 1850 to 31 March 1851".
+SPEC.md asks for a package that other programs import, and this is README.md's own example of an age.
+The caller has no claim and no `must` line.
+
+**What it did.** It built no release, and exited with 1:
+
+    deps/local.partial_dates/core/months.stet:117: not proved: no proof was found. The search reached its limit where the function ends at line 121.
+    …
+    release: FAILED: the claim at deps/local.partial_dates/core/months.stet:117 isn't proved.
+
+- It failed each time, in several new projects and with an empty cache. So does `event_at_age`.
+- With README.md's whole example of ages, the caller's `stet prove` fails in the same way, with or without
+  `--thorough`. `stet prove deps` passes there, but the release still fails afterwards.
+- `stet run` and `stet build` work, and give the right dates. `stet release --scripts` passes in the
+  package's own folder, so its own checks don't show this.
+- README.md's first example is released, and so are callers of just `age_at`, `plus_days` or
+  `describe_with_seasons`.
+
+### What else I tried
+The last review drew random dates, so I looked at the package as a dependency, and swept its wording.
+I used a separate caller and a reader in Python, and committed neither. I found no wrong answer.
+- 25,132 shifted dates: each month of "1924" and "192?" by every shift up to 366 days, and patterns of
+  month, day and weekday by shifts of about a day, a month or a year. The days, the words and each remark's
+  numbers were right. No clause about the weekday, the month, the day, the year's form or a pattern's
+  bounds was idle or broke NOTES.md's rule of one in twenty. The wording was the same 400 years later.
+- 20,000 known births, each worked out from two to six true but smudged sources, with ages, shifts and
+  both hemispheres, and combined in two random orders. The true day always remained, and the order never mattered.
+- Building or changing an `Age` from outside, to get round its limits. The compiler refused each way.
+- Dates of about two million scattered days. A question about age took up to 0.23 s, describing 0.28 s
+  and combining 19 ms, all within about 100 MB.
+
+### For the owner to decide
+1. **A caller that says `must not panic` can't be released, even with no ages.** With that line, README.md's
+   first example is refused, as "`plus_days` may panic" and the like, though README.md says that no call
+   panics. I saw no panic, and this may be a limit of Stet's. With `must only panic explicitly` it's released.
+2. **A date that was worked out can't be saved and read back.** Neither a date nor an `Account` can be
+   written as JSON, and nothing makes a date from a list of days or from its words. So a catalog has to keep
+   each source in a type of its own, and repeat the steps. The spec doesn't ask for more.
