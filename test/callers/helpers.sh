@@ -1,0 +1,50 @@
+# For scripts that try the package as a user would. They run in the package's folder.
+set -eu
+
+package=$PWD
+work=$(mktemp -d)
+trap 'rm -rf "$work"' EXIT
+export STET_CACHE="$work/cache"
+
+fail() {
+  echo "FAILED: $*" >&2
+  exit 1
+}
+
+# Runs stet, and only shows what it printed if it fails.
+quietly() {
+  stet "$@" > "$work/log" 2>&1 || { cat "$work/log" >&2; fail "stet $*"; }
+}
+
+# Enters a new project that has this program, on a machine that has never built the package.
+new_caller() {
+  cd "$work"
+  rm -rf caller "$STET_CACHE"
+  quietly new caller tool empty
+  cd caller
+  quietly add "$package" local/partial_dates
+  printf '%s\n' "$1" > src/main.stet
+}
+
+# Takes a title, a program, and then each line that its release should print.
+check_release() {
+  echo "$1"
+  new_caller "$2"
+  shift 2
+  quietly release
+  out/main > "$work/printed"
+  printf '%s\n' "$@" | diff - "$work/printed" || fail "the release printed something else"
+}
+
+# Prints the first example under this heading of README.md.
+readme_example() {
+  sed -n "/^$1\$/,\$p" "$package/README.md" | sed '1,/^```stet/d' | sed '/^```/,$d'
+}
+
+# Prints a program whose main has these lines.
+program_with() {
+  echo 'import local/partial_dates { Account, Age, PartialDate }'
+  printf '\nfn main() {\n'
+  printf '%s\n' "$@" | sed 's/^/  /'
+  echo '}'
+}
