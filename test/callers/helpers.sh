@@ -48,3 +48,16 @@ program_with() {
   printf '%s\n' "$@" | sed 's/^/  /'
   echo '}'
 }
+
+# Each line has a call from README.md's tables, then " => ", and then how its answer prints.
+calls=$package/test/callers/calls.txt
+
+# Prints a program that makes the calls on these lines, and prints their answers.
+program_that_calls() {
+  program_with \
+    'march = PartialDate(Account { year: "1923", month: "03" })' \
+    'ides = PartialDate(Account { year: "1923", month: "03", day: "15" })' \
+    'summer = PartialDate(Account { year: "1924", season: :summer })' \
+    '_ = (march, ides, summer)' \
+    "$(printf '%s\n' "$1" | sed 's/\(.*\) => .*/Console.print("{\1}")/')"
+}
