@@ -118,7 +118,9 @@ fn start_of(month: FarNumber) -> i128 {
 
   cycles = cycles_outside(month, cycle_months)
   twin = Int(month - cycles * cycle_months)
-  Date { year: twin / 12, month: twin % 12 + 1, day: 1 }.day_number() + cycles * cycle_days
+  first = Date { year: twin / 12, month: twin % 12 + 1, day: 1 }
+  proof month_repeats(first, cycles)
+  first.day_number() + cycles * cycle_days
 }
 
 // Returns how many cycles to take off a day or a month, counted from the calendar's start, to bring
