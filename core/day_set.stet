@@ -103,12 +103,16 @@ pub fn DaySet.dates(self) -> List<Date> {
 
   var dates = List<Date>()
   for at, run in @runs {
-    invariant is_rising(dates)
-    invariant every date in dates { at > 0 and date.day_number() <= @runs[at - 1].last }
+    invariant is_rising(dates) and dates.size == total_size(@runs[..at])
+    invariant every date: Date {
+      dates.has(date) == (@includes(date.day_number()) and is_passed(@runs, at, date.day_number()))
+    }
 
     for day in run.first..run.last + 1 {
-      invariant is_rising(dates)
-      invariant every date in dates { date.day_number() < day }
+      invariant is_rising(dates) and dates.size == total_size(@runs[..at]) + day - run.first
+      invariant every date: Date {
+        dates.has(date) == (@includes(date.day_number()) and date.day_number() < day)
+      }
 
       dates.push(Date.from_day_number(day))
     }

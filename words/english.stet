@@ -23,6 +23,20 @@ pub spec fn Description.days_allowed(self) -> Int {
   )
 }
 
+proof fn same_days_same_count(description: Description, days: DaySet) {
+  require every date: Date {
+    all_allow(description.phrases, date) == days.includes(date.day_number())
+  }
+
+  claim description.days_allowed() == count_days(day => days.includes(day))
+
+  prove every day: DayNumber {
+    all_allow(description.phrases, Date.from_day_number(day)) == days.includes(day)
+  } by {
+    time.date_round_trip_from_day(day)
+  }
+}
+
 pub fn Description.of(days: DaySet) -> Description {
   proved require not days.is_empty()
   claim every date: Date {
@@ -66,6 +80,7 @@ pub fn Description.of(days: DaySet) -> Description {
 
   said = without_idle_limits(pattern, outline.facts_without_bounds())
   if is_exact { return Description { phrases: said } }
+  proof same_days_same_count(Description { phrases: said }, outline.fitting)
   Description {
     phrases: said,
     remark: Remark { possible: count, allowed: outline.fitting.count() },
@@ -258,7 +273,11 @@ fn years(clauses: Clauses, first_year: Year, last_year: Year) -> List<Phrase> {
 
 // Makes one range of each run of more than `most_listed` consecutive numbers, and one of each other
 // number, as in "1st to 6th, 15th or 31st".
-fn ranges_of<T: Copy>(items: [T], most_listed: Int, number_of: pure fn(T) -> Int) -> List<(T, T)> {
+fn ranges_of<T: Plain>(
+  items: [T],
+  most_listed: Size,
+  number_of: pure fn(T) -> Int,
+) -> List<(T, T)> {
   claim every number: Int {
     (any range in result { number_of(range.0) <= number <= number_of(range.1) })
       == any item in items { number_of(item) == number }
@@ -276,14 +295,36 @@ fn ranges_of<T: Copy>(items: [T], most_listed: Int, number_of: pure fn(T) -> Int
     }
 
     if at + 1 < items.size and number_of(items[at + 1]) == number_of(item) + 1 { continue }
-    if at + 1 - start > most_listed {
-      ranges.push((items[start], item))
-    } else {
-      for single in items[start..at + 1] { ranges.push((single, single)) }
-    }
-
+    add_consecutive(edit ranges, items[start..at + 1], most_listed, number_of)
     start = at + 1
   }
 
   ranges
+}
+
+// Adds these numbers as one range, or each by itself if they're few.
+fn add_consecutive<T: Plain>(
+  edit ranges: List<(T, T)>,
+  items: [T],
+  most_listed: Size,
+  number_of: pure fn(T) -> Int,
+) {
+  proved require every at, item in items { number_of(item) == number_of(items[0]) + at }
+  claim every number: Int {
+    (any range in ranges { number_of(range.0) <= number <= number_of(range.1) })
+      == ((any range in old ranges { number_of(range.0) <= number <= number_of(range.1) })
+        or any item in items { number_of(item) == number })
+  }
+
+  if items.size > most_listed {
+    prove every number in number_of(items[0])..number_of(items[0]) + items.size {
+      any item in items { number_of(item) == number }
+    } by {
+      prove number_of(items[number - number_of(items[0])]) == number
+    }
+
+    ranges.push((items[0], items[items.size - 1]))
+  } else {
+    for item in items { ranges.push((item, item)) }
+  }
 }

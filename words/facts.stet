@@ -115,6 +115,12 @@ pub fn candidates(days: DaySet) -> List<Fact> {
 
   months = seen.months()
   pattern = shared_digits(seen.years)
+  prove every day in days_of_month {
+    any date: Date { has(days, date) and date.day == day }
+  } by {
+    prove any month_day in seen.month_days { month_day.1 == day }
+  }
+
   proof resembles_by_parts(days, first, last, seen.years, pattern, months, days_of_month)
   [
     :days_of_month(days_of_month),
@@ -185,13 +191,7 @@ fn survey(days: DaySet) -> Survey {
       any date: Date { has(days, date) and date.year == year }
     }
 
-    invariant every m in 1..13 {
-      every d in 1..32 {
-        if occurs[m][d] {
-          any date: Date { has(days, date) and date.month == m and date.day == d }
-        }
-      }
-    }
+    invariant marks_only(occurs, days)
 
     // Each pass takes the days that the run has in one month.
     var day: Int = run.first
@@ -202,11 +202,15 @@ fn survey(days: DaySet) -> Survey {
         }
       }
 
+      invariant marks_only(occurs, days)
       decreases run.last - day
 
       date = Date.from_day_number(day)
       last = last_in_month(day, run.last)
-      prove every d in date.day..last.day + 1 { has(days, Date { ..date, day: d }) }
+      prove every d in date.day..last.day + 1 { has_month_day(days, date.month, d) } by {
+        month_day_occurs(days, Date { ..date, day: d })
+      }
+
       mark(edit occurs[date.month], date.day, last.day)
       if years.last() != date.year { years.push(date.year) }
       day = last.day_number() + 1
@@ -214,6 +218,25 @@ fn survey(days: DaySet) -> Survey {
   }
 
   Survey { years, month_days: marked(occurs) }
+}
+
+spec fn marks_only(occurs: [[Bool; 32]; 13], days: DaySet) -> Bool {
+  every month in 1..13 {
+    every day in 1..32 {
+      if occurs[month][day] { has_month_day(days, month, day) }
+    }
+  }
+}
+
+spec fn has_month_day(days: DaySet, month: Int, day: Int) -> Bool {
+  opaque
+
+  any date: Date { has(days, date) and date.month == month and date.day == day }
+}
+
+proof fn month_day_occurs(days: DaySet, date: Date) {
+  require has(days, date)
+  claim has_month_day(days, date.month, date.day)
 }
 
 // Returns the last day from `first` to `last` that's in the same month as the first.

@@ -1,4 +1,5 @@
-// The proof that the proposed facts leave out nothing that an account could have said.
+// The proofs that the proposed facts leave out nothing that an account could have said, and of what
+// remains when one is left out.
 
 part of facts
 
@@ -52,6 +53,19 @@ proof fn resembles_by_parts(
     digits.year_by_place(pattern.bytes, date.year)
     prove every place in 0..4 { plain.has_like_digit(date, days, place) } by {
       cases pattern.bytes[place] == '?'
+    }
+  }
+}
+
+// The other facts keep their order, and say as much if this one came after another of its kind.
+pub proof fn leave_one_out(said: [Fact], at: Int) {
+  require are_narrowest_first(said) and 0 <= at < said.size
+
+  spec others = said[..at] + said[at + 1..]
+  claim are_narrowest_first(others)
+  claim if any i in 0..at { said[i].kind() == said[at].kind() } {
+    every date: Date {
+      (every fact in others { fact.holds(date) }) == every fact in said { fact.holds(date) }
     }
   }
 }

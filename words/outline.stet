@@ -60,20 +60,21 @@ pub fn Outline.of(days: DaySet) -> Outline {
         == (first.year <= date.year <= last.year and every fact in said { fact.holds(date) })
     }
 
+    invariant every fact in said {
+      fact.holds_of_all(days) and fact.is_within_years(first.year, last.year)
+    }
+
     invariant if is_plain(days) { fitting == days }
     invariant facts.are_narrowest_first(said)
     invariant facts.are_of_different_kinds(said[..at])
     decreases (said.size, said.size - at)
 
     others = said[..at] + said[at + 1..]
+    proof facts.leave_one_out(said, at)
     wider = days_fitting(first.year, last.year, others)
 
     // A second fact of one kind adds nothing to the first, so it's always left out.
     prove if any i in 0..at { said[i].kind() == said[at].kind() } { wider == fitting } by {
-      prove every date: Date {
-        wider.includes(date.day_number()) == fitting.includes(date.day_number())
-      }
-
       day_set.same_dates_same_runs(wider, fitting)
     }
 
