@@ -23,3 +23,11 @@ for command in 'prove' 'prove --thorough'; do
   new_caller "$ages"
   quietly $command
 done
+
+first_example=$(readme_example '# Partly Known Dates')
+for line in 'must terminate'; do
+  check_release "README.md's first example, under '$line'" "$line
+$first_example" \
+    'a Tuesday in March 1923' 'a Sunday from 15 April to 6 May in 1923' 'certainly earlier' \
+    'from 432 days later to 544 days later'
+done
