@@ -206,14 +206,14 @@ fn survey(days: DaySet) -> Survey {
       decreases run.last - day
 
       date = Date.from_day_number(day)
-      last = last_in_month(day, run.last)
-      prove every d in date.day..last.day + 1 { has_month_day(days, date.month, d) } by {
+      last = last_in_month(date, run.last - day)
+      prove every d in date.day..last + 1 { has_month_day(days, date.month, d) } by {
         month_day_occurs(days, Date { ..date, day: d })
       }
 
-      mark(edit occurs[date.month], date.day, last.day)
+      mark(edit occurs[date.month], date.day, last)
       if years.last() != date.year { years.push(date.year) }
-      day = last.day_number() + 1
+      day += last - date.day + 1
     }
   }
 
@@ -239,21 +239,15 @@ proof fn month_day_occurs(days: DaySet, date: Date) {
   claim has_month_day(days, date.month, date.day)
 }
 
-// Returns the last day from `first` to `last` that's in the same month as the first.
-fn last_in_month(first: DayNumber, last: DayNumber) -> Date {
-  proved require first <= last
-  spec start = Date.from_day_number(first)
-  claim first <= result.day_number() <= last
-  claim result.year == start.year and result.month == start.month and start.day <= result.day
+// Returns the day of the month that's `days` after the start, or the month's last if that's sooner.
+fn last_in_month(start: Date, days: Size) -> Day {
+  claim start.day <= result <= start.day + days
   claim every date: Date {
-    (first <= date.day_number() <= result.day_number())
-      == (date.year == start.year
-        and date.month == start.month
-        and start.day <= date.day <= result.day)
+    (0 <= date.day_number() - start.day_number() <= result - start.day)
+      == (date.year == start.year and date.month == start.month and start.day <= date.day <= result)
   }
 
-  date = Date.from_day_number(first)
-  min(Date { ..date, day: time.days_in_month(date.year, date.month) }, Date.from_day_number(last))
+  min(start.day + days, time.days_in_month(start.year, start.month))
 }
 
 fn mark(edit occurs: [Bool; 32], first: Day, last: Day) {
