@@ -25,7 +25,7 @@ for command in 'prove' 'prove --thorough'; do
 done
 
 first_example=$(readme_example '# Partly Known Dates')
-for line in 'must terminate'; do
+for line in 'must terminate' 'must not panic' 'must only panic explicitly' ''; do
   check_release "README.md's first example, under '$line'" "$line
 $first_example" \
     'a Tuesday in March 1923' 'a Sunday from 15 April to 6 May in 1923' 'certainly earlier' \
