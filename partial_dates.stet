@@ -51,8 +51,7 @@ OutsideCalendar is Shown {
 }
 
 // The days on which something may have happened. There's always at least one.
-pub type PartialDate { days: DaySet }
-  claim not @days.is_empty()
+pub type PartialDate { days: DaySet } where not days.is_empty()
 
 // Two dates are equal if they have the same possible days. That doesn't make them the same day.
 pub PartialDate is Equal

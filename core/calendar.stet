@@ -67,9 +67,14 @@ pub fn new_year_seasons(
     }
 
     is_kept = keeps_year(year)
-    if is_kept or (year > 0 and keeps_year(year - 1)) { found.append(whole_months(year, 1, 2)) }
+    if is_kept or (year > 0 and keeps_year(year - 1)) {
+      (first, last) = whole_months(year, 1, 2)
+      found.append_between(first, last)
+    }
+
     if is_kept or (year < 9999 and keeps_year(year + 1)) {
-      found.append(whole_months(year, 12, 12))
+      (first, last) = whole_months(year, 12, 12)
+      found.append_between(first, last)
     }
   }
 
@@ -84,17 +89,17 @@ spec fn is_in_kept_season(date: Date, keeps_year: fn(Year) -> Bool) -> Bool {
   }
 }
 
-fn whole_months(year: Year, first: Month, last: Month) -> Run {
-  proved require first <= last
+// Returns the first day of the first month, and the last day of the last.
+fn whole_months(year: Year, first: Month, last: Month) -> (DayNumber, DayNumber) {
   claim every date: Date {
-    (result.first <= date.day_number() <= result.last)
+    (result.0 <= date.day_number() <= result.1)
       == (date.year == year and first <= date.month <= last)
   }
 
-  Run {
-    first: Date { year, month: first, day: 1 }.day_number(),
-    last: Date { year, month: last, day: time.days_in_month(year, last) }.day_number(),
-  }
+  (
+    Date { year, month: first, day: 1 }.day_number(),
+    Date { year, month: last, day: time.days_in_month(year, last) }.day_number(),
+  )
 }
 
 spec fn ignores_the_year(keeps: fn(Date) -> Bool) -> Bool {
@@ -126,12 +131,18 @@ fn pattern_of(year: Year, keeps: pure fn(Date) -> Bool) -> DaySet {
 
   var pattern = DaySet.empty()
   start = start_of(year)
-  for day in 0..kind_of(year).length {
+  end = Date { year, month: 12, day: 31 }.day_number()
+  for day in 0..366 {
     invariant every other: Int {
-      pattern.includes(other) == (0 <= other < day and keeps(Date.from_day_number(start + other)))
+      pattern.includes(other)
+        == (0 <= other < day
+          and start + other <= end
+          and keeps(Date.from_day_number(start + other)))
     }
 
-    if keeps(Date.from_day_number(start + day)) { pattern.append(Run { first: day, last: day }) }
+    if start + day <= end and keeps(Date.from_day_number(start + day)) {
+      pattern.append(Run { first: day, last: day })
+    }
   }
 
   prove every date: Date {

@@ -4,12 +4,17 @@ part day_set_lemmas
 
 import time { Date, DayNumber }
 
+// The calendar's ends.
+const first_day = -719_528
+const last_day = 2_932_896
+
 // The days from `first` to `last`, including both.
 pub data Run { first: DayNumber, last: DayNumber } where first <= last
 
 // The runs are in order and never touch, so there's only one way to write each set, and `==`
-// compares the days.
+// compares the days. Each run takes at least a day, which limits how many there can be.
 pub type DaySet { pub readonly runs: List<Run> }
+  where runs.is_empty() or runs.size <= runs[runs.size - 1].last - runs[0].first + 1
   claim are_separate(@runs)
 
 pub spec fn are_separate(runs: [Run]) -> Bool {
@@ -43,7 +48,7 @@ pub fn DaySet.has(self, day: DayNumber) -> Bool {
 }
 
 pub fn DaySet.first(self) -> DayNumber {
-  proved require not @is_empty()
+  require not @is_empty()
   claim @includes(result)
   claim every day: Int {
     if @includes(day) { result <= day }
@@ -53,7 +58,7 @@ pub fn DaySet.first(self) -> DayNumber {
 }
 
 pub fn DaySet.last(self) -> DayNumber {
-  proved require not @is_empty()
+  require not @is_empty()
   claim @includes(result)
   claim every day: Int {
     if @includes(day) { day <= result }
@@ -84,7 +89,7 @@ pub fn DaySet.count(self) -> Int {
 
   var total = 0
   for at, run in @runs {
-    invariant total == 0 or (at > 0 and 0 < total <= @runs[at - 1].last - @runs[0].first + 1)
+    invariant 0 <= total <= at * (last_day - first_day + 1)
     invariant total == total_size(@runs[..at])
 
     total += run.last - run.first + 1
@@ -128,38 +133,38 @@ pub spec fn is_rising(dates: [Date]) -> Bool {
   }
 }
 
-// Adds days that come after all those in the set.
+// Adds a run that comes after the set, or overlaps its end.
 pub fn DaySet.append(edit self, run: Run) {
-  proved require every day: Int {
-    if @includes(day) { day < run.first }
-  }
-
+  proved require @can_append(run.first, run.last)
   claim every day: Int {
     @includes(day) == ((old self).includes(day) or run.first <= day <= run.last)
   }
 
   prove every earlier in @runs { @includes(earlier.last) }
-  if edit @runs.last() is some(previous) and previous.last + 1 == run.first {
-    previous.last = run.last
+  if edit @runs.last() is some(previous) and run.first <= previous.last + 1 {
+    previous.last = max(previous.last, run.last)
   } else {
     @runs.push(run)
   }
 }
 
-// Adds a run that may overlap the end of the set.
-pub fn DaySet.extend(edit self, run: Run) {
-  proved require every day in run.first..run.last + 1 {
+// Does the same with the days from `first` to `last`, if there are any.
+pub fn DaySet.append_between(edit self, first: DayNumber, last: DayNumber) {
+  proved require @can_append(first, last)
+  claim every day: Int {
+    @includes(day) == ((old self).includes(day) or first <= day <= last)
+  }
+
+  if first <= last { @append(Run { first, last }) }
+}
+
+// Whether the set already has each of these days that isn't after its last.
+pub spec fn DaySet.can_append(self, first: Int, last: Int) -> Bool {
+  every day in first..last + 1 {
     every later: Int {
       if day <= later and @includes(later) { @includes(day) }
     }
   }
-
-  claim every day: Int {
-    @includes(day) == ((old self).includes(day) or run.first <= day <= run.last)
-  }
-
-  first = if @is_empty() { run.first } else { max(run.first, @last() + 1) }
-  if first <= run.last { @append(Run { first, last: run.last }) }
 }
 
 // Moves each of the other set's days by `shift`, and adds those that then lie from `first` to
@@ -232,23 +237,40 @@ spec fn is_passed(runs: [Run], at: Int, day: Int) -> Bool {
 
 // Moves each day by `days`, or returns none if that would take one out of the calendar.
 pub fn DaySet.shifted(self, days: Int) -> DaySet? {
-  proved require not @is_empty()
+  require not @is_empty()
   claim (result is not none) == (is_in_calendar(@first() + days) and is_in_calendar(@last() + days))
+  claim if result is some(moved) { not moved.is_empty() }
   claim if result is some(moved) {
     every day: DayNumber { moved.includes(day) == @includes(day - days) }
   }
 
+  // The ends go first, so that a shift that's too far is refused at once.
   _ = try DayNumber.of(try @first().checked_add(days))
   _ = try DayNumber.of(try @last().checked_add(days))
-  DaySet { runs: @runs.map(run => Run { first: run.first + days, last: run.last + days }) }
+
+  var moved = List<Run>()
+  moved.reserve(@runs.size)
+  for at, run in @runs {
+    invariant moved.size == at
+    invariant every i in 0..at {
+      moved[i].first == @runs[i].first + days and moved[i].last == @runs[i].last + days
+    }
+
+    (first, last) = (run.first + days, run.last + days)
+    if first < first_day or last_day < last { return none }
+    moved.push(Run { first, last })
+  }
+
+  DaySet { runs: moved }
 }
 
 pub spec fn is_in_calendar(day: Int) -> Bool { -719_528 <= day <= 2_932_896 }
 
 // Returns a day from each set, such that no other two are closer.
 pub fn DaySet.closest_days(self, other: DaySet) -> (DayNumber, DayNumber) {
-  proved require not @is_empty() and not other.is_empty()
+  require not @is_empty() and not other.is_empty()
   claim @includes(result.0) and other.includes(result.1)
+  claim distance(result) <= distance((@first(), other.first()))
   claim every a: DayNumber {
     every b: DayNumber {
       if @includes(a) and other.includes(b) { distance(result) <= distance((a, b)) }
@@ -257,6 +279,7 @@ pub fn DaySet.closest_days(self, other: DaySet) -> (DayNumber, DayNumber) {
 
   var best = (@first(), other.first()), i = 0, j = 0
   while i < @runs.size and j < other.runs.size {
+    invariant distance(best) <= distance((@first(), other.first()))
     invariant every m, a in @runs {
       every n, b in other.runs {
         if m < i or n < j { distance(best) <= max(a.first - b.last, b.first - a.last) }

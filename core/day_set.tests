@@ -43,8 +43,16 @@ test "shifted days are cut to the bounds, and join the run before them" {
 
 test "a run may overlap the end of the set, or lie within it" {
   var set = set_of([])
-  for (first, last) in [(1, 3), (2, 5), (4, 5), (7, 7), (8, 9)] { set.extend(Run { first, last }) }
+  for (first, last) in [(1, 3), (2, 5), (4, 5), (7, 7), (8, 9)] { set.append(Run { first, last }) }
   expect set == set_of([1, 2, 3, 4, 5, 7, 8, 9])
+}
+
+test "a backwards range adds no days" {
+  var set = set_of([1])
+  set.append_between(3, 2)
+  expect set == set_of([1])
+  set.append_between(3, 3)
+  expect set == set_of([1, 3])
 }
 
 test "the last day up to a limit is the greatest of those no later" (

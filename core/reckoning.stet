@@ -52,9 +52,8 @@ pub fn days_sought(sought: Sought, age: Age, given: DaySet) -> DaySet? {
       known = first_piece(sought, age, Run { first: next, last: run.last })
       if reach(sought, age, known) is some((first, last)) {
         prove sought.fits_run(first, age, known) and sought.fits_run(last, age, known)
-        fitting = Run { first: try in_calendar(first), last: try in_calendar(last) }
         proof only_the_end_overlaps(found, sought, age, given, known)
-        found.extend(fitting)
+        found.append_between(try in_calendar(first), try in_calendar(last))
       }
 
       next = known.last + 1
@@ -95,7 +94,7 @@ fn in_calendar(day: i128) -> DayNumber? { DayNumber.of(try Int.of(day)) }
 
 // Returns the least and the greatest age, or none if every event comes before every birth.
 pub fn age_range(births: DaySet, events: DaySet, unit: Unit) -> Age? {
-  proved require not births.is_empty() and not events.is_empty()
+  require not births.is_empty() and not events.is_empty()
   claim (result is none) == (events.last() < births.first())
   claim if result is some(age) {
     age.unit == unit

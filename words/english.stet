@@ -38,7 +38,7 @@ proof fn same_days_same_count(description: Description, days: DaySet) {
 }
 
 pub fn Description.of(days: DaySet) -> Description {
-  proved require not days.is_empty()
+  require not days.is_empty()
   claim every date: Date {
     if days.includes(date.day_number()) { all_allow(result.phrases, date) }
   }

@@ -86,7 +86,7 @@ pub spec fn Fact.is_within_years(self, first_year: Int, last_year: Int) -> Bool 
 // Proposes facts that fit these days closely, beginning with those that are the clumsiest to say.
 // They needn't all be true, since `outline` checks each one.
 pub fn candidates(days: DaySet) -> List<Fact> {
-  proved require not days.is_empty()
+  require not days.is_empty()
   claim every date: Date {
     if fits_the_true_ones(result, days, date) { resembles(date, days) }
   }

@@ -20,7 +20,7 @@ pub fn Outline.facts_without_bounds(self) -> List<Fact> {
 }
 
 pub fn Outline.of(days: DaySet) -> Outline {
-  proved require not days.is_empty()
+  require not days.is_empty()
   claim every date: Date {
     if days.includes(date.day_number()) { result.allows(date) }
   }
