@@ -32,14 +32,14 @@ pub spec fn Unit.counts(self, count: Int, birth: Int, event: Int) -> Bool {
 }
 
 fn Unit.first_event(self, birth: DayNumber, count: i128) -> FarNumber {
-  proved require 0 <= count <= 1 << 63
+  require -(1 << 63) <= count <= 1 << 63
   claim result == @completion(birth, count)
 
   if @is_in_months { first_event(birth, count * @size) } else { birth + count * @size }
 }
 
 fn Unit.last_birth(self, event: DayNumber, count: i128) -> FarNumber {
-  proved require 0 <= count <= 1 << 63
+  require -(1 << 63) <= count <= 1 << 63
   claim every birth: i128 { (birth <= result) == (@completion(birth, count) <= event) }
 
   if @is_in_months { last_birth(event, count * @size) } else { event - count * @size }

@@ -14,9 +14,9 @@ const shortest_month = 28
 // 1 January of the year 0, which begins month 0.
 const first_day = -719_528
 
-// These leave room for any Int of years, and keep the arithmetic within an i128.
+// These leave room for any Int of years, of either sign, and keep the arithmetic within an i128.
 pub type FarNumber = i128 where -(1 << 100) <= it <= 1 << 100
-pub type Count = i128 where 0 <= it <= 1 << 70
+pub type Count = i128 where -(1 << 70) <= it <= 1 << 70
 
 // What it means to complete a number of months. That's on the birth's day of the month, or in a
 // month without that day, on the 1st of the next.
@@ -105,7 +105,7 @@ pub fn alike_after(day: Int) -> Int {
 // Returns a day's month, and how many days of that month come before it.
 fn locate(day: Int) -> (Int, Int) {
   claim result.0 == month_with(day) and result.1 == day - month_start(result.0)
-  claim 0 <= result.1 <= 30
+  claim -(1 << 60) <= result.0 <= 1 << 60 and 0 <= result.1 <= 30
 
   cycles = cycles_outside(i128(day) - first_day, cycle_days)
   twin = Date.from_day_number(DayNumber(day - cycles * cycle_days))
@@ -126,8 +126,8 @@ fn start_of(month: FarNumber) -> i128 {
 // Returns how many cycles to take off a day or a month, counted from the calendar's start, to bring
 // it within the calendar's 25. It's slow to divide an i128, so one that's within them is left
 // there.
-fn cycles_outside(position: FarNumber, cycle: Int) -> i128 {
-  proved require cycle > 0
+inline fn cycles_outside(position: FarNumber, cycle: Int) -> i128 {
+  require cycle > 0
 
   if 0 <= position < 25 * i128(cycle) { 0 } else { position.floor_div(cycle) }
 }

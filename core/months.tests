@@ -14,6 +14,11 @@ test "the last birth is on the event's day of the month, or else at the month's 
   expect last_birth(on(each("1923-03-28", "1923-03-31")), 1) == on("1923-02-28")
 }
 
+test "a negative number of months counts back" {
+  expect first_event(on("1923-03-31"), -1) == on("1923-03-01")
+  expect last_birth(on("1923-01-31"), -1) == on("1923-02-28")
+}
+
 // 10000 would be a leap year, and the year before 0 wouldn't.
 test "months carry on past both ends of the calendar" {
   expect first_event(on("9999-03-01"), 12) == on("9999-03-01") + 366
