@@ -95,6 +95,7 @@ pub fn Description.words(self) -> Text {
 
 fn stretches_of(days: DaySet) -> List<Phrase> {
   claim every date: Date { all_allow(result, date) == days.includes(date.day_number()) }
+  claim not result.is_empty()
   claim limits.is_pattern_then_limits(result, [])
 
   stretches =
@@ -109,6 +110,7 @@ fn phrases_of(outline: Outline) -> List<Phrase> {
   }
 
   claim every date: Date { all_allow(result, date) == outline.allows(date) }
+  claim not result.is_empty()
   claim limits.is_pattern_then_limits(result, outline.facts_without_bounds())
   claim names_no_season(result)
 
@@ -247,6 +249,7 @@ fn years(clauses: Clauses, first_year: Year, last_year: Year) -> List<Phrase> {
     all_allow(result, date) == (first_year <= date.year <= last_year and clauses.allows_year(date))
   }
 
+  claim not result.is_empty()
   claim limits.is_pattern_then_limits(result, [])
   claim if clauses.year_digits is not none { limits.gives_year_form(result) }
 

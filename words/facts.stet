@@ -103,14 +103,10 @@ pub fn candidates(days: DaySet) -> List<Fact> {
   last = Date.from_day_number(days.last())
   seen = survey(days)
   days_of_month = seen.days_of_month()
-  prove has(days, first) and days_of_month.has(first.day)
-  lowest = days_of_month[0]
-  highest = days_of_month[days_of_month.size - 1]
 
   // A weekday leaves holes among the days of the month, which the unbroken range reads better
   // without.
-  day_range = days_from(lowest, highest)
-  prove every day in days_of_month { lowest <= day <= highest }
+  day_range = without_holes(days_of_month)
   prove Fact.days_of_month(days_of_month).implies(:days_of_month(day_range))
 
   months = seen.months()
@@ -133,16 +129,25 @@ pub fn candidates(days: DaySet) -> List<Fact> {
   ]
 }
 
-fn days_from(first: Day, last: Day) -> List<Day> {
-  claim every day: Day { result.has(day) == (first <= day <= last) }
+// Returns every day from the first of these to the last.
+fn without_holes(days: [Day]) -> List<Day> {
+  claim every day: Day {
+    result.has(day) == (not days.is_empty() and days[0] <= day <= days[days.size - 1])
+  }
 
-  var days = List<Day>()
-  for day in first..last + 1 { days.push(day) }
-  days
+  if days.is_empty() { return [] }
+  var filled = List<Day>()
+  for day in days[0]..days[days.size - 1] + 1 {
+    invariant every other: Day { filled.has(other) == (days[0] <= other < day) }
+
+    filled.push(day)
+  }
+
+  filled
 }
 
 // The years and the days of the year that occur in a set, in order.
-type Survey { years: List<Year>, month_days: List<MonthDay> }
+type Survey { years: List<Year>, month_days: List<MonthDay> } where not years.is_empty()
 
 fn Survey.months(self) -> List<Month> {
   claim every month: Month {
@@ -163,6 +168,7 @@ fn Survey.days_of_month(self) -> List<Day> {
 }
 
 fn survey(days: DaySet) -> Survey {
+  require not days.is_empty()
   claim every date: Date {
     if has(days, date) {
       result.years.has(date.year) and result.month_days.has((date.month, date.day))
@@ -179,7 +185,7 @@ fn survey(days: DaySet) -> Survey {
     }
   }
 
-  var years = List<Year>(), occurs = [[false; 32]; 13]
+  var years: List<Year> = [Date.from_day_number(days.first()).year], occurs = [[false; 32]; 13]
   for at, run in days.runs {
     invariant every date: Date {
       if at > 0 and has(days, date) and date.day_number() <= days.runs[at - 1].last {
@@ -272,7 +278,7 @@ fn marked(occurs: [[Bool; 32]; 13]) -> List<MonthDay> {
 
 // Writes the digits on which all the years agree, with a ? in each other place.
 fn shared_digits(years: [Year]) -> Text {
-  proved require not years.is_empty()
+  require not years.is_empty()
   claim are_shared_digits(result.bytes, years) and result.size == 4
 
   var pattern = ""
@@ -300,11 +306,11 @@ spec fn are_shared_digits(pattern: [u8], years: [Year]) -> Bool {
 fn digits_of(year: Year) -> [Int; 4] { [year / 1000, year / 100 % 10, year / 10 % 10, year % 10] }
 
 // The year is a circle, so the shortest part that has all these days leaves out their widest gap.
+// With no days there are no gaps between them, and it's the whole year.
 fn shortest_part_of_year(month_days: [MonthDay]) -> Fact {
-  proved require not month_days.is_empty()
-  proved require every month_day in month_days { is_in_leap_year(month_day) }
   claim result is :part_of_year(_, _)
 
+  if month_days.is_empty() { return :part_of_year((1, 1), (12, 31)) }
   var from = month_days[0], to = month_days[month_days.size - 1]
   var widest_gap = place_in_year(from) + 366 - place_in_year(to)
   for at in 1..month_days.size {
@@ -319,12 +325,7 @@ fn shortest_part_of_year(month_days: [MonthDay]) -> Fact {
   :part_of_year(from, to)
 }
 
+// Numbers the days of a leap year, so that each is one more than the day before.
 fn place_in_year(month_day: MonthDay) -> Int {
-  proved require is_in_leap_year(month_day)
-
-  Date { year: 2000, month: month_day.0, day: month_day.1 }.day_of_year()
-}
-
-spec fn is_in_leap_year(month_day: MonthDay) -> Bool {
-  month_day.1 <= time.days_in_month(2000, month_day.0)
+  Date { year: 2000, month: month_day.0, day: 1 }.day_number() + month_day.1
 }

@@ -8,6 +8,7 @@ import ./phrases { Phrase, all_allow, names_no_season }
 
 // Rewords the range that ends a description. `pattern` is what the phrases before it say.
 pub fn without_idle_limits(said: [Phrase], pattern: [Fact]) -> List<Phrase> {
+  require not said.is_empty()
   proved require is_pattern_then_limits(said, pattern)
   claim every date: Date { all_allow(result, date) == all_allow(said, date) }
   claim has_no_idle_limit(result)
@@ -31,7 +32,7 @@ fn opened(range: Phrase, pattern: [Fact]) -> Phrase {
 
   match range {
     :in_years(first, last) => opened_years(first, last, pattern) else range
-    :in_decade(first) => opened_years(first, first + 9, pattern) else range
+    :in_decade(first) => opened_years(first, first / 10 * 10 + 9, pattern) else range
     :bounds(first, last) | :stretches([(first, last)]) => {
       match (is_idle_start(first, pattern), is_idle_end(last, pattern)) {
         (true, true) => :in_any_year
