@@ -1,11 +1,7 @@
 # Notes
 
 ## Open questions about the spec
-- **Should a season across New Year be named beside a single year or a year's form?** It isn't, though
-  the ticket's wording would name it. As in an account, "a day in winter in 1920" allows both winters
-  whole, which is 181 days, where "a day in January, February or December in 1920" allows 91. With the
-  rest kept word for word, the remark would be missing, or its count wrong, against rule 6. So the months
-  stay there. The other way is to name the season, and add "(only 91 of those 181 days are possible)".
+None.
 
 ## Rules that must always hold
 1. A date's possible days are exactly the real days that fit all that I said about it. A year never

@@ -144,7 +144,8 @@ independent, so asking for the age back may give a wider one.
   of the next.
 - **A full age's days count from when the last month was completed,** or from birth if none was.
   **A source that counted otherwise may be a few days out,** such as one that took every month for 30
-  days.
+  days. **Its age can also be a `Contradiction`.** No birth makes someone 72 years, 1 month and 29 days
+  old on 15 March 1923, while with 27 days the birth is 16 January 1851.
 
 Each question takes about 0.1 s at most for a date that spans the calendar, even with a weekday. One
 that's broken into over a million stretches takes up to 0.3 s.

@@ -68,6 +68,12 @@ test "a full age whose days would complete another month is a contradiction" {
   expect exactly("1850-02-01").event_at_age(Age.full(1, 0, 30)) fails Contradiction {}
 }
 
+test "an age that took every month for 30 days can be a contradiction" {
+  death = exactly("1923-03-15")
+  expect death.birth_if_aged(Age.full(72, 1, 29)) fails Contradiction {}
+  expect death.birth_if_aged(Age.full(72, 1, 27)).describe() == "16 January 1851"
+}
+
 test "a full age can leave a gap where the given date has none" {
   expect listed(between("1923-02-28", "1923-03-01").event_at_age(Age.full(0, 1, 0)))
     == "1923-03-28 1923-04-01"

@@ -69,6 +69,11 @@ test "a season across New Year is named beside a range of years, or bounds" {
 
 // Its name would allow days of the years on either side, which no remark would count.
 test "a season across New Year keeps its months beside a single year, or a year's form" {
+  expect_as_usual(
+    PartialDate(Account { earliest_year: 1920, latest_year: 1920, season: :winter }),
+    "a day in January, February or December in 1920",
+  )
+
   winters = PartialDate(Account { season: :winter })
   expect_as_usual(
     winters.combine(PartialDate(Account { year: "1920" })),
