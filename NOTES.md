@@ -21,7 +21,8 @@ None.
    outside them.
 9. A season's name only ever stands in place of its own three months, in the hemisphere that I chose.
 10. The usual description, which is also how a date prints, never names a season.
-11. A program that imports the package as README.md says can be released, whichever of its calls it uses.
+11. A program that imports the package as README.md says can be released, whichever of its calls it uses,
+    and even if it says `must not panic` and `must terminate`.
 
 ## Other rules that a user would notice
 - The description of an account, or of several that were combined, allows exactly its possible days

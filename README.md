@@ -27,6 +27,9 @@ fn main() {
 
 demo/main.stet is a longer example.
 
+Your program can say `must not panic` and `must terminate`, whichever calls it makes. Its first release
+on a machine proves some of the package's claims again, which takes up to about a minute.
+
 ## Saying what's known
 Give an `Account` the parts that you know, and leave out the rest. A possible day fits all of them.
 
@@ -216,6 +219,9 @@ possible day, on each call. It's proved that it only says what passed.
   stretch of days, so that its season can be named.
 - The words for ages, orders, times and failures, and which fault a `BadAge` names.
 - How long it takes to make or describe a date, or to work with an age.
+- That a program which imports the package can be released. test/release.sh releases one that makes
+  every call, under both `must` lines, with an empty cache. The scripts in slow/ do so for each call by
+  itself, and for this page's first example and its example of ages.
 
 The tests also compare the package with a plain model that has a calendar of its own. They draw
 accounts from the whole calendar, and most often from its two ends and from around the years 100,
