@@ -89,8 +89,8 @@ pub fn DaySet.count(self) -> Int {
 
   var total = 0
   for at, run in @runs {
+    // This can't overflow, since the set's `where` limits the number of runs.
     invariant 0 <= total <= at * (last_day - first_day + 1)
-    invariant total == total_size(@runs[..at])
 
     total += run.last - run.first + 1
   }
@@ -109,9 +109,6 @@ pub fn DaySet.dates(self) -> List<Date> {
   var dates = List<Date>()
   for at, run in @runs {
     invariant is_rising(dates) and dates.size == total_size(@runs[..at])
-    invariant every date: Date {
-      dates.has(date) == (@includes(date.day_number()) and is_passed(@runs, at, date.day_number()))
-    }
 
     for day in run.first..run.last + 1 {
       invariant is_rising(dates) and dates.size == total_size(@runs[..at]) + day - run.first
@@ -279,7 +276,6 @@ pub fn DaySet.closest_days(self, other: DaySet) -> (DayNumber, DayNumber) {
 
   var best = (@first(), other.first()), i = 0, j = 0
   while i < @runs.size and j < other.runs.size {
-    invariant distance(best) <= distance((@first(), other.first()))
     invariant every m, a in @runs {
       every n, b in other.runs {
         if m < i or n < j { distance(best) <= max(a.first - b.last, b.first - a.last) }

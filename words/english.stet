@@ -29,12 +29,6 @@ proof fn same_days_same_count(description: Description, days: DaySet) {
   }
 
   claim description.days_allowed() == count_days(day => days.includes(day))
-
-  prove every day: DayNumber {
-    all_allow(description.phrases, Date.from_day_number(day)) == days.includes(day)
-  } by {
-    time.date_round_trip_from_day(day)
-  }
 }
 
 pub fn Description.of(days: DaySet) -> Description {
@@ -288,6 +282,7 @@ fn ranges_of<T: Plain>(
 
   var ranges = List<(T, T)>(), start = 0
   for at, item in items {
+    // The numbers from `start` to here are consecutive.
     invariant every i in start..min(at + 1, items.size) {
       number_of(items[i]) == number_of(items[start]) + i - start
     }

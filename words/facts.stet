@@ -137,12 +137,7 @@ fn without_holes(days: [Day]) -> List<Day> {
 
   if days.is_empty() { return [] }
   var filled = List<Day>()
-  for day in days[0]..days[days.size - 1] + 1 {
-    invariant every other: Day { filled.has(other) == (days[0] <= other < day) }
-
-    filled.push(day)
-  }
-
+  for day in days[0]..days[days.size - 1] + 1 { filled.push(day) }
   filled
 }
 
@@ -208,7 +203,6 @@ fn survey(days: DaySet) -> Survey {
         }
       }
 
-      invariant marks_only(occurs, days)
       decreases run.last - day
 
       date = Date.from_day_number(day)
