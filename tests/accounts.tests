@@ -139,6 +139,14 @@ test "a month or a day needs two places, or one known digit" {
   expect PartialDate(Account { day: text }) fails BadDigits { part: :day, .. }
 }
 
+test "the first part that's badly written is reported, before any contradiction" {
+  said = Account { year: "19x3", month: "1x", day: "32" }
+  expect PartialDate(said) fails BadDigits { part: :year, text: "19x3" }
+  expect PartialDate(Account { ..said, year: "1923" }) fails BadDigits { part: :month, text: "1x" }
+  expect "{BadDigits { part: :month, text: "1x" }}"
+    == `the month "1x" should be two digits, as in "1?", with a ? for each one that's missing`
+}
+
 test "bad digits say what was expected" {
   expect "{BadDigits { part: :year, text: "23" }}"
     == `the year "23" should be four digits, as in "192?", with a ? for each one that's missing`

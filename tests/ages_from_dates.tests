@@ -11,6 +11,13 @@ test "an age runs from the least to the greatest, in any unit" {
   expect "{birth.age_at(death, :days)}" == "26,357 to 26,751 days"
 }
 
+test "an age and a time between two weekdays go by their possible days" {
+  birth = PartialDate(Account { year: "1850", month: "03", weekday: :friday })
+  event = PartialDate(Account { year: "1850", month: "04", weekday: :monday })
+  expect "{birth.age_at(event, :weeks)}" == "0 to 8 weeks"
+  expect "{birth.days_until(event)}" == "from 3 days later to 59 days later"
+}
+
 test "asking for an age back may give a wider one" {
   death = between("1923-03-01", "1923-03-31")
   expect "{death.birth_if_aged(Age(72, :years)).age_at(death, :years)}" == "71 to 73 years"

@@ -63,6 +63,18 @@ test "a full age gives one day of birth, or a few" {
   expect birth.event_at_age(Age.full(72, 1, 10)) == exactly("1923-03-11")
 }
 
+test "a full age can give births on both sides of a month's end" {
+  expect march("1923").birth_if_aged(Age.full(72, 1, 29)).describe()
+    == "31 January 1851, 1 February 1851 or 2 February 1851"
+}
+
+test "several births can reach a full age on one day, and others never do" {
+  birth = PartialDate(Account { year: "1900", month: "01" })
+  event = birth.event_at_age(Age.full(0, 1, 0))
+  expect event.describe() == "a day from 1 February to 1 March in 1900" and event.day_count() == 29
+  expect birth.event_at_age(Age.full(0, 1, 28)).describe() == "29 March 1900"
+}
+
 test "a full age whose days would complete another month is a contradiction" {
   expect exactly("1923-03-14").birth_if_aged(Age.full(72, 3, 30)) fails Contradiction {}
   expect exactly("1850-02-01").event_at_age(Age.full(1, 0, 30)) fails Contradiction {}

@@ -53,6 +53,12 @@ test "a range of years leaves out a limit that's only the calendar's" {
   expect words(Account {}) == "a day in any year"
 }
 
+test "a range of days of the month keeps its ends when the years lose theirs" {
+  date = PartialDate(Account { day: "1?", latest_year: 1850 })
+  expect date.describe() == "a day from the 10th to the 19th of a month in 1850 or earlier"
+  expect date.day_count() == 222_120
+}
+
 test "a range leaves out a limit that rules out no day, whatever its year" {
   expect words(Account { month: "02", day: "29" }) == "the 29th of February in any year"
   expect words(Account { month: "02", day: "29", weekday: each(Weekday.all) })
@@ -98,6 +104,12 @@ test "a single year, a year's form and a list all keep their limits" {
   expect words(Account { not_after: on("0000-01-02") }) == "1 January 0000 or 2 January 0000"
   expect words(Account { year: "0000", season: :winter })
     == "a day from 1 January 0000 to 29 February 0000 or from 1 December 0000 to 28 February 0001"
+}
+
+test "a year's form keeps limits that rule out no day" {
+  date = PartialDate(Account { year: "???0", month: "02", day: "29" })
+  expect date.describe() == "the 29th of February in a year of the form ???0 from 0000 to 9980"
+  expect date.day_count() == 425
 }
 
 test "2000 has a 29 February, and 1900 doesn't" {

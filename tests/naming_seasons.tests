@@ -50,6 +50,20 @@ test "limits stay beside a season" {
     == "a day in summer in 1850 or later"
 }
 
+test "a limit that's left out stays out beside a season" {
+  said = Account {
+    weekday: :tuesday,
+    season: :summer,
+    hemisphere: :southern,
+    not_after: on("1850-01-20"),
+  }
+
+  expect PartialDate(said).describe()
+    == "a Tuesday in January, February or December, no later than 15 January 1850"
+  expect south(said) == "a Tuesday in summer, no later than 15 January 1850"
+  expect north(said) == "a Tuesday in winter, no later than 15 January 1850"
+}
+
 test "the remark stays beside a season" {
   birth = PartialDate(Account { earliest_year: 1700, year: "1?2?", season: :summer })
   expect birth.event_at_age(Age.full(5, 0, 0)).describe_with_seasons(:northern)

@@ -27,6 +27,13 @@ test "a shift is refused if one possible day would leave the calendar" {
     .plus_days(days) fails OutsideCalendar {}
 }
 
+test "a shift may cross the whole calendar, and go no further" {
+  saturdays = PartialDate(Account { year: "0000", month: "01", weekday: :saturday })
+  fridays = saturdays.plus_days(3_652_396)
+  expect fridays.describe() == "a Friday in December 9999" and fridays.day_count() == 5
+  expect saturdays.plus_days(3_652_397) fails OutsideCalendar {}
+}
+
 test "a refused shift says why" {
   expect PartialDate(Account { not_after: on("1850-06-01") }).plus_days(-1) fails OutsideCalendar {}
   expect "{OutsideCalendar {}}"
