@@ -1,6 +1,4 @@
-fn on(year: Int, month: Int, day: Int) -> Date {
-  Date.of(year, month, day) else panic("a test has a bad date")
-}
+import ../tests/helpers { on }
 
 test "the calendar has 14 kinds of year" {
   var kinds = Set<YearKind>()
@@ -10,7 +8,7 @@ test "the calendar has 14 kinds of year" {
 
 // Each kind of year comes round again in this range, on both sides of 1900 and of 2000.
 test "reusing a year's days finds the same ones as trying each day" {
-  (first, last) = (on(1868, 2, 29), on(2032, 2, 13))
+  (first, last) = (on("1868-02-29"), on("2032-02-13"))
   (month, day, weekday) = each((2, 29, 1), (3, 1, 5), (12, 31, 7), (1, 1, 3))
   found = days_where(
     first,

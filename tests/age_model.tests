@@ -2,6 +2,7 @@
 import partial_dates { Account, Age, Contradiction, OutsideCalendar, PartialDate, Unit }
 import ./calendar { Day, dates_at, day_at, last_position, year_starts }
 import ./describing { expect_honest }
+import ./helpers { exactly }
 import ./model { Memory }
 
 // The model's calendar goes on past its ends by repeating every 400 years.
@@ -144,9 +145,7 @@ test "each day around February agrees with the model" {
   )
 
   for day in year_starts[year] + 25..year_starts[year] + 95 {
-    date =
-      PartialDate(Account { not_before: calendar.date_at(day), not_after: calendar.date_at(day) })
-    expect_both_ways(date, [day], said)
+    expect_both_ways(exactly("{calendar.date_at(day)}"), [day], said)
   }
 }
 

@@ -1,5 +1,5 @@
 import partial_dates { Account, Order, PartialDate }
-import ./helpers { between }
+import ./helpers { between, exactly }
 
 test "a date is certainly earlier only if all its days are" {
   march = PartialDate(Account { year: "192?", month: "03" })
@@ -20,7 +20,7 @@ test "one shared day is enough to lose certainty" {
 }
 
 test "equal dates are the same day only if just one day is possible" {
-  day = between("1923-03-13", "1923-03-13")
+  day = exactly("1923-03-13")
   year = PartialDate(Account { year: "1923" })
   expect day.compared_with(day) == :same and year.compared_with(year) == :unknown
 }

@@ -1,5 +1,5 @@
 import partial_dates { Account, DaysApart, DaysUntil, PartialDate }
-import ./helpers { between }
+import ./helpers { between, exactly }
 import ./model { Memory }
 
 test "the time until a later date is positive, and until an earlier one negative" {
@@ -35,7 +35,7 @@ test "the time between two dates is put in words" {
     ("05", "12", "from 5 days earlier to 2 days later", "from 0 to 5 days apart"),
   )
 
-  tenth = between("1923-03-10", "1923-03-10")
+  tenth = exactly("1923-03-10")
   other = between("1923-03-{first}", "1923-03-{last}")
   expect "{tenth.days_until(other)}" == until
   expect "{tenth.days_apart(other)}" == apart

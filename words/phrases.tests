@@ -1,12 +1,10 @@
 // The proofs stop at the phrases, so these tie each of their words down. They write the names out,
 // and take none from the code.
 
-fn on(year: Int, month: Int, day: Int) -> Date {
-  Date.of(year, month, day) else panic("a test has a bad date")
-}
+import ../tests/helpers { on }
 
 test "each phrase is spelled as it's meant" {
-  (early, late) = (on(23, 3, 15), on(1929, 12, 31))
+  (early, late) = (on("0023-03-15"), on("1929-12-31"))
   (phrase, words): (Phrase, Text) = each(
     (:dates([early]), "15 March 0023"),
     (:dates([early, late]), "15 March 0023 or 31 December 1929"),
@@ -36,7 +34,7 @@ test "each phrase is spelled as it's meant" {
     (:year_range(20, 929), " from 0020 to 0929"),
     (:bounds(early, late), " no earlier than 15 March 0023 and no later than 31 December 1929"),
     (
-      :stretches([(early, early), (on(24, 1, 1), late)]),
+      :stretches([(early, early), (on("0024-01-01"), late)]),
       " on 15 March 0023 or from 1 January 0024 to 31 December 1929",
     ),
   )
