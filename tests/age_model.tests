@@ -1,8 +1,7 @@
 // Compares the three questions about ages with a slow, plain model, which tries pairs of days.
 import partial_dates { Account, Age, Contradiction, OutsideCalendar, PartialDate, Unit }
 import ./calendar { Day, dates_at, day_at, last_position, year_starts }
-import ./describing { expect_honest }
-import ./helpers { exactly }
+import ./helpers { exactly, expect_honest }
 import ./model { Memory }
 
 // The model's calendar goes on past its ends by repeating every 400 years.

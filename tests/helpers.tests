@@ -1,5 +1,7 @@
+// The helpers that several files of tests share.
 import partial_dates { Account, PartialDate }
 import time { Date }
+import ./reader
 
 // Reads a date such as "1923-03-13".
 pub fn on(text: Str) -> Date { Date.parse(text) else panic("a test has a bad date") }
@@ -12,3 +14,18 @@ pub fn between(first: Str, last: Str) -> PartialDate {
 }
 
 pub fn exactly(day: Str) -> PartialDate { between(day, day) }
+
+// A reader of the words has to be left with every possible day, and be told if there are any
+// others.
+pub fn expect_honest(date: PartialDate, possible: [Int]) {
+  description = date.describe()
+  (said, remark) = description.cut_text(" (")
+  fitting = reader.days_fitting(said)
+  expect Set.of(fitting).has_all(Set.of(possible))
+  if fitting.size == possible.size {
+    expect remark is none
+  } else {
+    expect remark
+      == "only {possible.size.with_commas()} of those {fitting.size.with_commas()} days are possible)"
+  }
+}
