@@ -161,7 +161,7 @@ test "dates are equal when they have the same possible days" {
 }
 
 test "an account allows the same days as in the model" (memory: Memory) {
-  (date, days) = model.both(memory)
+  (date, days) = model.remembered_date_and_days(memory)
   expect date.possible_days() == calendar.dates_at(days)
   expect date.day_count() == days.size
   expect date.could_be(calendar.date_at(model.truth_of(memory)))
@@ -171,6 +171,6 @@ test "a season across New Year has the same days as in the model" (
   memory: Memory,
   hemisphere: Hemisphere,
 ) {
-  (date, days) = model.both_of(model.new_year_account_of(memory, hemisphere))
+  (date, days) = model.date_and_days(model.new_year_account_of(memory, hemisphere))
   expect date.possible_days() == calendar.dates_at(days)
 }

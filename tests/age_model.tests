@@ -123,7 +123,7 @@ test "a birth or an event has the model's days, and an honest description" (
   memory: Memory,
   said: Said,
 ) {
-  (date, days) = model.both(memory)
+  (date, days) = model.remembered_date_and_days(memory)
   expect_both_ways(date, days, said)
 }
 
@@ -154,7 +154,7 @@ test "scattered dates agree with the model" (said: Said) {
     Account { year: "1896", weekday: :monday },
     Account { year: "189?", month: "02", day: "2?" },
   ] {
-    (date, days) = model.both_of(account)
+    (date, days) = model.date_and_days(account)
     expect_both_ways(date, days, said)
   }
 }
@@ -166,7 +166,7 @@ test "the least and the greatest age are the model's" (
   is_near: Bool,
   unit: Unit,
 ) {
-  (birth, births) = model.both(Memory { ..a, years_before: 0, years_after: 1 })
+  (birth, births) = model.remembered_date_and_days(Memory { ..a, years_before: 0, years_after: 1 })
   near = Memory {
     ..b,
     era: a.era,
@@ -174,7 +174,8 @@ test "the least and the greatest age are the model's" (
   }
 
   drawn = if is_near { near } else { b }
-  (event, events) = model.both(Memory { ..drawn, years_before: 1, years_after: 0 })
+  (event, events) =
+    model.remembered_date_and_days(Memory { ..drawn, years_before: 1, years_after: 0 })
 
   ages = births.flat_map(
     born => events.filter(day => born <= day).map(day => completed(unit, born, day))

@@ -26,9 +26,9 @@ test "three accounts can contradict each other when no two do" {
 }
 
 test "combining agrees with the model" (a: Memory, b: Memory, is_one_event: Bool) {
-  (first, first_days) = model.both(a)
+  (first, first_days) = model.remembered_date_and_days(a)
   truth = model.truth_of(if is_one_event { a } else { Memory { ..b, era: a.era } })
-  (second, second_days) = model.both_of(model.account_of(b, truth))
+  (second, second_days) = model.date_and_days(model.account_of(b, truth))
   expect (first == second) == (first_days == second_days)
 
   allowed = Set.of(second_days)

@@ -23,20 +23,20 @@ fn may_have_remark(said: Account) -> Bool {
 
 test "the description of an account allows exactly its days" (memory: Memory) {
   said = model.account_of(memory, model.truth_of(memory))
-  (date, days) = model.both_of(said)
+  (date, days) = model.date_and_days(said)
   expect_as_promised(date, days, [said])
 }
 
 test "a season across New Year is described as promised" (memory: Memory, hemisphere: Hemisphere) {
   said = model.new_year_account_of(memory, hemisphere)
-  (date, days) = model.both_of(said)
+  (date, days) = model.date_and_days(said)
   expect_as_promised(date, days, [said])
 }
 
 // Both accounts are of one day, so they never contradict each other.
 fn expect_exact_together(a: Account, b: Account) {
-  (first, first_days) = model.both_of(a)
-  (second, second_days) = model.both_of(b)
+  (first, first_days) = model.date_and_days(a)
+  (second, second_days) = model.date_and_days(b)
   allowed = Set.of(second_days)
   expect_as_promised(first.combine(second), first_days.filter(day => allowed.has(day)), [a, b])
 }
@@ -76,7 +76,7 @@ test "an account that spans centuries is described exactly, and honestly once it
   drawn: Shift,
 ) {
   said = model.wide_account_of(wide, model.truth_of(wide.memory))
-  (date, days) = model.both_of(said)
+  (date, days) = model.date_and_days(said)
   expect_as_promised(date, days, [said])
 
   shift = model.shift_within_calendar(model.days_of_shift(drawn, wide.memory), days)
@@ -91,13 +91,13 @@ test "missing digits may span the whole calendar" {
     Account { year: "?923", season: :winter, month: "?2" },
   )
 
-  (date, days) = model.both_of(said)
+  (date, days) = model.date_and_days(said)
   expect_as_promised(date, days, [said])
   expect_honest(date.plus_days(1), days.map(day => day + 1))
 }
 
 test "the description of a shifted date is honest" (memory: Memory, drawn: Shift) {
-  (date, days) = model.both(memory)
+  (date, days) = model.remembered_date_and_days(memory)
   shift = model.shift_within_calendar(model.days_of_shift(drawn, memory), days)
   expect_honest(date.plus_days(shift), days.map(day => day + shift))
 }
@@ -108,9 +108,9 @@ test "the description of a shifted and combined date is honest" (
   b: Memory,
   drawn: Shift,
 ) {
-  (first, first_days) = model.both(a)
+  (first, first_days) = model.remembered_date_and_days(a)
   shift = model.shift_within_calendar(model.days_of_shift(drawn, a), first_days)
-  (second, second_days) = model.both_of(model.account_of(b, model.truth_of(a) + shift))
+  (second, second_days) = model.date_and_days(model.account_of(b, model.truth_of(a) + shift))
   allowed = Set.of(second_days)
   days = first_days.map(day => day + shift).filter(day => allowed.has(day))
   expect_honest(first.plus_days(shift).combine(second), days)
@@ -118,7 +118,7 @@ test "the description of a shifted and combined date is honest" (
 
 // Generated accounts tend to be narrow, so these are wide ones with every shift up to a year.
 test "the descriptions of wide dates are honest, whatever the shift" {
-  (date, days) = model.both_of(
+  (date, days) = model.date_and_days(
     each(
       Account { year: "189?", month: "03" },
       Account { year: "190?", season: :winter, weekday: :sunday },

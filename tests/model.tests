@@ -96,13 +96,14 @@ pub fn new_year_account_of(memory: Memory, hemisphere: Hemisphere) -> Account {
   account_of(vague, year_starts[day.year] + day.day - 1)
 }
 
-// Returns the package's date for a memory, and the model's.
-pub fn both(memory: Memory) -> (PartialDate, List<Int>) {
-  both_of(account_of(memory, truth_of(memory)))
+// Returns the same as `date_and_days`, for the account that a memory gives of its real day.
+pub fn remembered_date_and_days(memory: Memory) -> (PartialDate, List<Int>) {
+  date_and_days(account_of(memory, truth_of(memory)))
 }
 
-// The same for an account, whose month and day have to be written with two places.
-pub fn both_of(account: Account) -> (PartialDate, List<Int>) {
+// Returns the package's date for an account, and the positions of the days that the model finds for
+// it. The month and the day have to be written with two places.
+pub fn date_and_days(account: Account) -> (PartialDate, List<Int>) {
   digits = "????{account.month}{account.day}"
   var positions = List<Int>()
   for year in account.earliest_year..=account.latest_year {

@@ -21,7 +21,7 @@ fn expected_words(usual: Str, hemisphere: Hemisphere) -> Text {
   for season in Season.all {
     reworded = usual.replace(" in {months_of(season, hemisphere)}", " in {season.name}")
     if reworded == usual { continue }
-    (_, allowed) = model.both_of(read_account(reworded.cut_text(" (").0, hemisphere))
+    (_, allowed) = model.date_and_days(read_account(reworded.cut_text(" (").0, hemisphere))
     if allowed == reader.days_fitting(usual.cut_text(" (").0) { return reworded }
   }
 
@@ -85,7 +85,7 @@ test "any account has its seasons named as modeled, and once it's shifted" (
   memory: Memory,
   drawn: Shift,
 ) {
-  (date, days) = model.both(memory)
+  (date, days) = model.remembered_date_and_days(memory)
   expect_as_modeled(date)
   expect_as_modeled(
     date.plus_days(model.shift_within_calendar(model.days_of_shift(drawn, memory), days))
@@ -95,7 +95,7 @@ test "any account has its seasons named as modeled, and once it's shifted" (
 // Few memories leave a whole season possible by chance.
 test "an account of a whole season is named as modeled" (memory: Memory, hemisphere: Hemisphere) {
   vague = Memory { ..memory, hides_month: true, hides_day: true, knows_season_in: hemisphere }
-  expect_as_modeled(model.both(vague).0)
+  expect_as_modeled(model.remembered_date_and_days(vague).0)
 }
 
 test "each season is named as modeled, beside each kind of ending" {

@@ -41,7 +41,7 @@ test "a refused shift says why" {
 }
 
 test "shifting agrees with the model, and can be undone" (memory: Memory, shift: Shift) {
-  (date, days) = model.both(memory)
+  (date, days) = model.remembered_date_and_days(memory)
   wanted = model.days_of_shift(shift, memory)
   allowed = model.shift_within_calendar(wanted, days)
   if wanted != allowed { expect date.plus_days(wanted) fails OutsideCalendar {} }

@@ -55,8 +55,9 @@ test "times and certainty agree with trying every pair of days" (
   b: Memory,
   is_one_era: Bool,
 ) {
-  (first, first_days) = model.both(a)
-  (second, second_days) = model.both(if is_one_era { Memory { ..b, era: a.era } } else { b })
+  (first, first_days) = model.remembered_date_and_days(a)
+  (second, second_days) =
+    model.remembered_date_and_days(if is_one_era { Memory { ..b, era: a.era } } else { b })
   var least = Int.max_value(), greatest = Int.min_value(), closest = Int.max_value(), furthest = 0
   for ours in first_days {
     for theirs in second_days {
