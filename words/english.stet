@@ -98,120 +98,41 @@ fn stretches_of(days: DaySet) -> List<Phrase> {
 }
 
 fn phrases_of(outline: Outline) -> List<Phrase> {
-  proved require facts.are_of_different_kinds(outline.facts)
-  proved require every fact in outline.facts {
-    fact.is_within_years(outline.first_year, outline.last_year)
-  }
-
   claim every date: Date { all_allow(result, date) == outline.allows(date) }
   claim not result.is_empty()
   claim limits.is_pattern_then_limits(result, outline.facts_without_bounds())
   claim names_no_season(result)
 
-  clauses = clauses_of(outline.facts)
-  beginning = days_and_months(clauses) + part_of_year(clauses)
-  ending = years(clauses, outline.first_year, outline.last_year)
+  beginning = days_and_months(outline) + part_of_year(outline)
+  ending = years(outline)
 
   proof limits.pattern_then_ending(beginning, ending, outline.facts_without_bounds())
   beginning + ending
 }
 
-// An outline's facts, by kind. It never needs two of one kind, as one would imply the other.
-type Clauses {
-  weekday: Weekday? = none,
-  months: List<Month>? = none,
-  days_of_month: List<Day>? = none,
-  part_of_year: (MonthDay, MonthDay)? = none,
-  year_digits: Text? = none,
-  between: (Date, Date)? = none,
-}
-
-spec fn Clauses.allows(self, date: Date) -> Bool {
-  @allows_day_and_month(date) and @allows_part_of_year(date) and @allows_year(date)
-}
-
-spec fn Clauses.allows_day_and_month(self, date: Date) -> Bool {
-  (if @weekday is some(weekday) { date.weekday() == Int(weekday) + 1 })
-    and (if @months is some(months) { months.has(date.month) })
-    and (if @days_of_month is some(days) { days.has(date.day) })
-}
-
-spec fn Clauses.allows_part_of_year(self, date: Date) -> Bool {
-  if @part_of_year is some((from, to)) { Fact.part_of_year(from, to).holds(date) }
-}
-
-spec fn Clauses.allows_year(self, date: Date) -> Bool {
-  (if @year_digits is some(pattern) { could_spell(pattern.bytes, date.year) })
-    and (if @between is some((first, last)) { first <= date <= last })
-}
-
-spec fn Clauses.has_kind_of(self, fact: Fact) -> Bool {
-  match fact {
-    :weekday(_) => @weekday is not none
-    :months(_) => @months is not none
-    :days_of_month(_) => @days_of_month is not none
-    :part_of_year(_, _) => @part_of_year is not none
-    :year_digits(_) => @year_digits is not none
-    :between(_, _) => @between is not none
-  }
-}
-
-fn clauses_of(said: [Fact]) -> Clauses {
-  proved require facts.are_of_different_kinds(said)
-  claim every date: Date {
-    result.allows(date) == every fact in said { fact.holds(date) }
-  }
-
-  claim every date: Date {
-    Clauses { ..result, between: none }.allows(date)
-      == every fact in said { fact is :between(_, _) or fact.holds(date) }
-  }
-
-  claim if result.between is some((first, last)) { said.has(:between(first, last)) }
-
-  var clauses = Clauses {}
-  for at, fact in said {
-    invariant every later in at..said.size { not clauses.has_kind_of(said[later]) }
-
-    // No fact overwrites another, so the clauses say just what the facts so far do.
-    invariant every date: Date {
-      clauses.allows(date) == every done in 0..at { said[done].holds(date) }
-    }
-
-    invariant every date: Date {
-      Clauses { ..clauses, between: none }.allows(date)
-        == every done in 0..at { said[done] is :between(_, _) or said[done].holds(date) }
-    }
-
-    match fact {
-      :weekday(number) => clauses.weekday = Weekday.all[number - 1]
-      :months(months) => clauses.months = months
-      :days_of_month(days) => clauses.days_of_month = days
-      :part_of_year(from, to) => clauses.part_of_year = (from, to)
-      :year_digits(pattern) => clauses.year_digits = pattern
-      :between(first, last) => clauses.between = (first, last)
-    }
-  }
-
-  clauses
-}
-
 // Begins a description, as in "a Tuesday in March" or "the 13th of a month".
-fn days_and_months(clauses: Clauses) -> List<Phrase> {
+fn days_and_months(outline: Outline) -> List<Phrase> {
   claim every date: Date {
-    all_allow(result, date) == clauses.allows_day_and_month(date)
+    all_allow(result, date) == every fact in outline.facts {
+      if fact is :weekday(_) | :months(_) | :days_of_month(_) { fact.holds(date) }
+    }
   }
 
   claim every phrase in result { limits.has_no_limits(phrase) }
 
-  subject: Phrase = if clauses.weekday is some(weekday) { :weekday(weekday) } else { :a_day }
-  days = clauses.days_of_month else {
-    months = clauses.months else return [subject]
+  subject: Phrase = if outline.weekday() is some(weekday) { :weekday(weekday) } else { :a_day }
+  days = outline.days_of_month() else {
+    months = outline.months() else return [subject]
     return [subject, :in_months(ranges_of(months, longest_list, month => month))]
   }
 
   // Each month is named, since "the 13th of January to September" would read as one stretch.
-  of_months: Phrase = if clauses.months is some(months) { :of_months(months) } else { :of_a_month }
+  of_months: Phrase = if outline.months() is some(months) {
+    :of_months(months)
+  } else {
+    :of_a_month
+  }
+
   if ranges_of(days, 1, day => day) is [(first, last)] and first < last {
     return [subject, :day_range(first, last), of_months]
   }
@@ -222,35 +143,48 @@ fn days_and_months(clauses: Clauses) -> List<Phrase> {
 
 // A part that runs across New Year is given as two, since "from December to January in 1921" would
 // be read as one winter, and so rule out days of the other.
-fn part_of_year(clauses: Clauses) -> List<Phrase> {
-  claim every date: Date { all_allow(result, date) == clauses.allows_part_of_year(date) }
+fn part_of_year(outline: Outline) -> List<Phrase> {
+  claim every date: Date {
+    all_allow(result, date) == every fact in outline.facts {
+      if fact is :part_of_year(_, _) { fact.holds(date) }
+    }
+  }
+
   claim every phrase in result { limits.has_no_limits(phrase) }
 
-  (from, to) = clauses.part_of_year else return []
+  (from, to) = outline.part_of_year() else return []
   parts =
     Phrase.parts_of_year(if from <= to { [(from, to)] } else { [((1, 1), to), (from, (12, 31))] })
-  if clauses.days_of_month is none and clauses.months is none { [parts] } else { [:comma, parts] }
+  if outline.days_of_month() is none and outline.months() is none {
+    [parts]
+  } else {
+    [:comma, parts]
+  }
 }
 
 // Ends a description, as in "in the 1920s".
-fn years(clauses: Clauses, first_year: Year, last_year: Year) -> List<Phrase> {
-  // Bounds take the place of the range of years.
-  proved require if clauses.between is some((first, last)) {
-    first_year <= first.year and last.year <= last_year
-  }
-
+fn years(outline: Outline) -> List<Phrase> {
   claim every date: Date {
-    all_allow(result, date) == (first_year <= date.year <= last_year and clauses.allows_year(date))
+    all_allow(result, date)
+      == (outline.first_year <= date.year <= outline.last_year and every fact in outline.facts {
+        if fact is :year_digits(_) | :between(_, _) { fact.holds(date) }
+      })
   }
 
   claim not result.is_empty()
   claim limits.is_pattern_then_limits(result, [])
-  claim if clauses.year_digits is not none { limits.gives_year_form(result) }
+  claim if outline.year_digits() is not none { limits.gives_year_form(result) }
 
-  form: List<Phrase> = if clauses.year_digits is some(pattern) { [:year_form(pattern)] } else { [] }
-  if clauses.between is some((first, last)) {
+  (first_year, last_year) = (outline.first_year, outline.last_year)
+  form: List<Phrase> = if outline.year_digits() is some(pattern) {
+    [:year_form(pattern)]
+  } else {
+    []
+  }
+
+  if outline.between() is some((first, last)) {
     // After another range or a month, "from" would seem to belong to that.
-    if clauses == Clauses { weekday: clauses.weekday, between: clauses.between } {
+    if outline.facts.all(fact => fact is :weekday(_) | :between(_, _)) {
       return [:stretches([(first, last)])]
     }
 
@@ -259,7 +193,7 @@ fn years(clauses: Clauses, first_year: Year, last_year: Year) -> List<Phrase> {
 
   if not form.is_empty() { return form + [:year_range(first_year, last_year)] }
   if first_year == last_year {
-    ends_in_one_month = clauses.months?.size == 1 and clauses.part_of_year is none
+    ends_in_one_month = outline.months()?.size == 1 and outline.part_of_year() is none
     return if ends_in_one_month { [:year(first_year)] } else { [:in_year(first_year)] }
   }
 

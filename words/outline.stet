@@ -1,18 +1,76 @@
 // Decides what a description says. Only the possible days go into it, and not the accounts that
 // they came from, whose words may no longer be true after a shift.
 
-import time { Date, Year }
+import time { Date, Day, Month, Year }
+import ../core/account { Weekday }
 import ../core/calendar
 import ../core/day_set { DaySet }
 import ../core/digits
 import ../core/plain { is_plain }
-import ./facts { Fact }
+import ./facts { Fact, MonthDay }
 
 // A range of years and some facts, which together allow the days in `fitting`.
-pub data Outline { first_year: Year, last_year: Year, facts: List<Fact>, fitting: DaySet }
+pub type Outline {
+  pub readonly first_year: Year,
+  pub readonly last_year: Year,
+  pub readonly facts: List<Fact>,
+  pub readonly fitting: DaySet,
+}
+  // It never needs two facts of one kind, as one would imply the other.
+  claim facts.are_of_different_kinds(@facts)
+  claim every fact in @facts { fact.is_within_years(@first_year, @last_year) }
 
 pub spec fn Outline.allows(self, date: Date) -> Bool {
   @first_year <= date.year <= @last_year and every fact in @facts { fact.holds(date) }
+}
+
+// Each of these six returns what the outline's fact of that kind says, if it has one.
+pub fn Outline.weekday(self) -> Weekday? {
+  for fact in @facts {
+    if fact is :weekday(number) { return Weekday.all[number - 1] }
+  }
+
+  none
+}
+
+pub fn Outline.months(self) -> List<Month>? {
+  for fact in @facts {
+    if fact is :months(months) { return months }
+  }
+
+  none
+}
+
+pub fn Outline.days_of_month(self) -> List<Day>? {
+  for fact in @facts {
+    if fact is :days_of_month(days) { return days }
+  }
+
+  none
+}
+
+pub fn Outline.part_of_year(self) -> (MonthDay, MonthDay)? {
+  for fact in @facts {
+    if fact is :part_of_year(from, to) { return (from, to) }
+  }
+
+  none
+}
+
+pub fn Outline.year_digits(self) -> Text? {
+  for fact in @facts {
+    if fact is :year_digits(form) { return form }
+  }
+
+  none
+}
+
+pub fn Outline.between(self) -> (Date, Date)? {
+  for fact in @facts {
+    if fact is :between(first, last) { return (first, last) }
+  }
+
+  none
 }
 
 pub fn Outline.facts_without_bounds(self) -> List<Fact> {
@@ -30,8 +88,6 @@ pub fn Outline.of(days: DaySet) -> Outline {
   }
 
   claim if is_plain(days) { result.fitting == days }
-  claim facts.are_of_different_kinds(result.facts)
-  claim every fact in result.facts { fact.is_within_years(result.first_year, result.last_year) }
 
   first = Date.from_day_number(days.first())
   last = Date.from_day_number(days.last())
