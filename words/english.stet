@@ -6,7 +6,8 @@ import ../core/day_set { DaySet, count_days }
 import ../core/digits { could_spell }
 import ../core/plain { is_plain }
 import ./facts { Fact, MonthDay }
-import ./limits { has_no_idle_limit, without_idle_limits }
+import ./ending { IdleLimits }
+import ./limits { has_no_idle_limit }
 import ./outline { Outline }
 import ./phrases { Phrase, all_allow, names_no_season, spell }
 
@@ -63,22 +64,19 @@ pub fn Description.of(days: DaySet) -> Description {
     day_set.same_dates_same_runs(outline.fitting, days)
   }
 
-  // The wording is chosen with its limits in, so that the calendar's ends don't sway the choice.
-  pattern = phrases_of(outline)
-  if days.runs.size <= longest_list {
-    listed = stretches_of(days)
-    if not is_exact or spell(listed).size < spell(pattern).size {
-      return Description { phrases: without_idle_limits(listed, []) }
-    }
+  if days.runs.size <= longest_list and (not is_exact or are_stretches_shorter(days, outline)) {
+    return Description { phrases: stretches_of(days, :left_out) }
   }
 
-  said = without_idle_limits(pattern, outline.facts_without_bounds())
-  if is_exact { return Description { phrases: said } }
-  proof same_days_same_count(Description { phrases: said }, outline.fitting)
-  Description {
-    phrases: said,
-    remark: Remark { possible: count, allowed: outline.fitting.count() },
-  }
+  phrases = phrases_of(outline, :left_out)
+  if is_exact { return Description { phrases } }
+  proof same_days_same_count(Description { phrases }, outline.fitting)
+  Description { phrases, remark: Remark { possible: count, allowed: outline.fitting.count() } }
+}
+
+// The limits all count here, so that the calendar's ends don't sway the choice.
+fn are_stretches_shorter(days: DaySet, outline: Outline) -> Bool {
+  spell(stretches_of(days, :kept)).size < spell(phrases_of(outline, :kept)).size
 }
 
 pub fn Description.words(self) -> Text {
@@ -87,27 +85,27 @@ pub fn Description.words(self) -> Text {
   "{said} (only {possible.with_commas()} of those {allowed.with_commas()} days are possible)"
 }
 
-fn stretches_of(days: DaySet) -> List<Phrase> {
+fn stretches_of(days: DaySet, idle_limits: IdleLimits) -> List<Phrase> {
   claim every date: Date { all_allow(result, date) == days.includes(date.day_number()) }
-  claim not result.is_empty()
-  claim limits.is_pattern_then_limits(result, [])
+  claim if idle_limits is :left_out { has_no_idle_limit(result) }
+  claim names_no_season(result)
 
-  stretches =
-    days.runs.map(run => (Date.from_day_number(run.first), Date.from_day_number(run.last)))
-  [:a_day, :stretches(stretches)]
+  [:a_day, ending.of_stretches(days, idle_limits)]
 }
 
-fn phrases_of(outline: Outline) -> List<Phrase> {
+fn phrases_of(outline: Outline, idle_limits: IdleLimits) -> List<Phrase> {
   claim every date: Date { all_allow(result, date) == outline.allows(date) }
-  claim not result.is_empty()
-  claim limits.is_pattern_then_limits(result, outline.facts_without_bounds())
+  claim if idle_limits is :left_out { has_no_idle_limit(result) }
   claim names_no_season(result)
 
   beginning = days_and_months(outline) + part_of_year(outline)
-  ending = years(outline)
+  prove every date: Date {
+    all_allow(beginning, date) == limits.all_hold(outline.yearly_facts(), date)
+  }
 
-  proof limits.pattern_then_ending(beginning, ending, outline.facts_without_bounds())
-  beginning + ending
+  end = ending.of_outline(outline, idle_limits)
+  proof limits.phrases_stand_for_facts(beginning, outline.yearly_facts(), end)
+  beginning + end
 }
 
 // Begins a description, as in "a Tuesday in March" or "the 13th of a month".
@@ -160,46 +158,6 @@ fn part_of_year(outline: Outline) -> List<Phrase> {
   } else {
     [:comma, parts]
   }
-}
-
-// Ends a description, as in "in the 1920s".
-fn years(outline: Outline) -> List<Phrase> {
-  claim every date: Date {
-    all_allow(result, date)
-      == (outline.first_year <= date.year <= outline.last_year and every fact in outline.facts {
-        if fact is :year_digits(_) | :between(_, _) { fact.holds(date) }
-      })
-  }
-
-  claim not result.is_empty()
-  claim limits.is_pattern_then_limits(result, [])
-  claim if outline.year_digits() is not none { limits.gives_year_form(result) }
-
-  (first_year, last_year) = (outline.first_year, outline.last_year)
-  form: List<Phrase> = if outline.year_digits() is some(pattern) {
-    [:year_form(pattern)]
-  } else {
-    []
-  }
-
-  if outline.between() is some((first, last)) {
-    // After another range or a month, "from" would seem to belong to that.
-    if outline.facts.all(fact => fact is :weekday(_) | :between(_, _)) {
-      return [:stretches([(first, last)])]
-    }
-
-    return form + [:comma, :bounds(first, last)]
-  }
-
-  if not form.is_empty() { return form + [:year_range(first_year, last_year)] }
-  if first_year == last_year {
-    ends_in_one_month = outline.months()?.size == 1 and outline.part_of_year() is none
-    return if ends_in_one_month { [:year(first_year)] } else { [:in_year(first_year)] }
-  }
-
-  // "The 1900s" could be a decade or a century.
-  is_decade = first_year % 10 == 0 and first_year % 100 != 0 and last_year == first_year + 9
-  if is_decade { [:in_decade(first_year)] } else { [:in_years(first_year, last_year)] }
 }
 
 // Makes one range of each run of more than `most_listed` consecutive numbers, and one of each other

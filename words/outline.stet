@@ -73,8 +73,23 @@ pub fn Outline.between(self) -> (Date, Date)? {
   none
 }
 
-pub fn Outline.facts_without_bounds(self) -> List<Fact> {
-  @facts.filter(fact => fact is not :between(_, _))
+// Returns the facts that say the same of every year.
+pub fn Outline.yearly_facts(self) -> List<Fact> {
+  @facts.filter(fact => fact is not :year_digits(_) | :between(_, _))
+}
+
+pub proof fn Outline.allows_by_parts(self) {
+  claim every date: Date {
+    @allows(date)
+      == (@first_year <= date.year <= @last_year
+        and (every fact in @yearly_facts() { fact.holds(date) })
+        and (if @year_digits() is some(form) { digits.could_spell(form.bytes, date.year) })
+        and (if @between() is some((first, last)) { first <= date <= last }))
+  }
+
+  claim if @between() is some((first, last)) {
+    @first_year <= first.year and last.year <= @last_year
+  }
 }
 
 pub fn Outline.of(days: DaySet) -> Outline {
