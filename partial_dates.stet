@@ -14,7 +14,7 @@ import ./core/months
 import ./core/plain { is_plain }
 import ./core/reckoning { Sought, can_happen }
 import ./core/spans
-import ./words/english { Description }
+import ./words/description { Description }
 import ./words/limits { has_no_idle_limit }
 import ./words/phrases { all_allow, all_allow_as_account, names_no_season }
 import ./words/seasons
