@@ -3,8 +3,8 @@
 
 import time { Date, Year }
 import ../core/day_set { DaySet }
-import ./facts { Fact }
-import ./limits { all_hold, has_no_idle_limit_after, is_idle_end, is_idle_start }
+import ./facts { Fact, all_hold }
+import ./limits { has_no_idle_limit_after, is_idle_end, is_idle_start }
 import ./outline { Outline }
 import ./phrases { Phrase, all_allow, names_no_season }
 

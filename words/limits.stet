@@ -2,7 +2,7 @@
 // 9996 or earlier" is. It would read as if a source gave it, so descriptions leave it out.
 
 import time { Date }
-import ./facts { Fact }
+import ./facts { Fact, all_hold }
 import ./outline { days_fitting }
 import ./phrases { Phrase, all_allow }
 
@@ -40,10 +40,6 @@ pub fn is_idle_end(last: Date, pattern: [Fact]) -> Bool {
   }
 
   true
-}
-
-pub spec fn all_hold(pattern: [Fact], date: Date) -> Bool {
-  every fact in pattern { fact.holds(date) }
 }
 
 pub spec fn has_no_limits(phrase: Phrase) -> Bool {

@@ -7,6 +7,7 @@ import ../core/calendar
 import ../core/day_set { DaySet }
 import ../core/digits
 import ../core/plain { is_plain }
+import ./candidates
 import ./facts { Fact, MonthDay }
 
 // A range of years and some facts, which together allow the days in `fitting`.
@@ -107,7 +108,7 @@ pub fn Outline.of(days: DaySet) -> Outline {
   first = Date.from_day_number(days.first())
   last = Date.from_day_number(days.last())
 
-  proposed = facts.candidates(days)
+  proposed = candidates.of(days)
   var said = proposed.filter(fact => is_true_of_all(fact, days))
   var fitting = days_fitting(first.year, last.year, said)
   prove if is_plain(days) { fitting == days } by {
@@ -116,7 +117,7 @@ pub fn Outline.of(days: DaySet) -> Outline {
     }
 
     prove every date: Date {
-      if plain.has(fitting, date) { facts.fits_the_true_ones(proposed, days, date) }
+      if plain.has(fitting, date) { candidates.fits_the_true_ones(proposed, days, date) }
     }
 
     day_set.same_dates_same_runs(fitting, days)

@@ -3,6 +3,7 @@
 import time { Date }
 import ../core/day_set { DaySet }
 import ./ending { IdleLimits }
+import ./facts { all_hold }
 import ./limits { has_no_idle_limit }
 import ./outline { Outline }
 import ./phrases { Phrase, all_allow, names_no_season }
@@ -28,7 +29,7 @@ pub fn of_outline(outline: Outline, idle_limits: IdleLimits) -> List<Phrase> {
 
   beginning = days_and_months(outline) + part_of_year(outline)
   prove every date: Date {
-    all_allow(beginning, date) == limits.all_hold(outline.yearly_facts(), date)
+    all_allow(beginning, date) == all_hold(outline.yearly_facts(), date)
   }
 
   end = ending.of_outline(outline, idle_limits)

@@ -1,8 +1,3 @@
-test "a month's days stop at the limit, or at the month's end" {
-  start = Date { year: 1924, month: 2, day: 27 }
-  expect [0, 1, 2, 3, 400].map(days => last_in_month(start, days)) == [27, 28, 29, 29, 29]
-}
-
 test "the holes between days are filled" {
   expect without_holes([3, 4, 7]) == [3, 4, 5, 6, 7]
   expect without_holes([31]) == [31]

@@ -1,0 +1,57 @@
+// The proof that the proposed facts leave out nothing that an account could have said.
+
+part of candidates
+
+// If the lists hold just the parts that occur in the set, a date that fits them all resembles it.
+proof fn resembles_by_parts(
+  days: DaySet,
+  first: Date,
+  last: Date,
+  years: [Year],
+  pattern: Str,
+  months: [Month],
+  days_of_month: [Day],
+) {
+  require has(days, first) and has(days, last)
+  require every date: Date {
+    if has(days, date) {
+      first <= date <= last
+        and years.has(date.year)
+        and months.has(date.month)
+        and days_of_month.has(date.day)
+    }
+  }
+
+  require every year in years {
+    any date: Date { has(days, date) and date.year == year }
+  }
+
+  require every month in months {
+    any date: Date { has(days, date) and date.month == month }
+  }
+
+  require every day in days_of_month {
+    any date: Date { has(days, date) and date.day == day }
+  }
+
+  require pattern.size == 4 and are_shared_digits(pattern.bytes, years)
+  claim every date: Date {
+    if has(days, date) { digits.could_spell(pattern.bytes, date.year) }
+  }
+
+  claim every date: Date {
+    if first <= date <= last
+        and months.has(date.month)
+        and days_of_month.has(date.day)
+        and digits.could_spell(pattern.bytes, date.year)
+        and (date.weekday() == first.weekday()
+          or any other: Date { has(days, other) and other.weekday() != first.weekday() }) {
+      resembles(date, days)
+    }
+  } by {
+    digits.year_by_place(pattern.bytes, date.year)
+    prove every place in 0..4 { plain.has_like_digit(date, days, place) } by {
+      cases pattern.bytes[place] == '?'
+    }
+  }
+}
