@@ -14,6 +14,7 @@ import ./core/months
 import ./core/plain { is_plain }
 import ./core/reckoning { Sought, can_happen }
 import ./core/spans
+import ./core/units
 import ./words/description { Description }
 import ./words/limits { has_no_idle_limit }
 import ./words/phrases { all_allow, all_allow_as_account, names_no_season }
@@ -30,7 +31,7 @@ pub type BadDigits = account.BadDigits
 pub type DaysUntil = spans.DaysUntil
 pub type DaysApart = spans.DaysApart
 pub type Age = ages.Age
-pub type Unit = ages.Unit
+pub type Unit = units.Unit
 pub type Remainder = ages.Remainder
 pub type BadAge = ages.BadAge
 

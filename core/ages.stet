@@ -2,61 +2,9 @@
 
 part ages_lemmas
 
-import time { DayNumber }
 import ./day_set { Run }
-import ./months as month_counting {
-  Count, FarNumber, are_alike, completion, first_event, last_birth, months_between,
-}
-
-// A unit's size is in months, or else in days.
-pub table Unit | noun: Str | size: Int | is_in_months: Bool {
-  years        | "year"    | 12        | true
-  months       | "month"   | 1         | true
-  weeks        | "week"    | 7         | false
-  days         | "day"     | 1         | false
-}
-
-// The day on which someone completes this many units.
-pub spec fn Unit.completion(self, birth: Int, count: Int) -> Int {
-  match self {
-    :years => completion(birth, 12 * count)
-    :months => completion(birth, count)
-    :weeks => birth + 7 * count
-    :days => birth + count
-  }
-}
-
-// Whether someone has completed just this many units on the day of the event.
-pub spec fn Unit.counts(self, count: Int, birth: Int, event: Int) -> Bool {
-  birth <= event and @completion(birth, count) <= event < @completion(birth, count + 1)
-}
-
-fn Unit.first_event(self, birth: DayNumber, count: i128) -> FarNumber {
-  require -(1 << 63) <= count <= 1 << 63
-  claim result == @completion(birth, count)
-
-  if @is_in_months { first_event(birth, count * @size) } else { birth + count * @size }
-}
-
-fn Unit.last_birth(self, event: DayNumber, count: i128) -> FarNumber {
-  require -(1 << 63) <= count <= 1 << 63
-  claim every birth: i128 { (birth <= result) == (@completion(birth, count) <= event) }
-
-  if @is_in_months { last_birth(event, count * @size) } else { event - count * @size }
-}
-
-// Returns how many units are completed by the event.
-internal fn Unit.completed(self, birth: DayNumber, event: DayNumber) -> Int {
-  proved require birth <= event
-  claim result >= 0 and @counts(result, birth, event)
-
-  if not @is_in_months { return (event - birth) / @size }
-  months = months_between(birth, event)
-  count = months / @size
-  proof units_rise(:months, birth, count * @size, birth, months)
-  proof units_rise(:months, birth, months + 1, birth, (count + 1) * @size)
-  count
-}
+import ./months as month_counting { are_alike, completion, first_event, last_birth }
+import ./units { Unit }
 
 // From `least` to `greatest` completed units, including both. A full age is one number of years,
 // with a remainder.
@@ -176,7 +124,7 @@ internal fn Age.events(self, births: Run) -> (i128, i128)? {
     return (day, day + (births.last - births.first))
   }
 
-  proof units_rise(@unit, births.first, @least, births.last, @greatest + 1)
+  proof units.units_rise(@unit, births.first, @least, births.last, @greatest + 1)
   (@unit.first_event(births.first, @least), @unit.first_event(births.last, i128(@greatest) + 1) - 1)
 }
 
@@ -217,7 +165,7 @@ internal fn Age.births(self, events: Run) -> (i128, i128)? {
 
   too_old = @unit.last_birth(events.first, i128(@greatest) + 1)
   youngest = @unit.last_birth(events.last, @least)
-  proof next_birth_keeps_up(@unit, too_old, @least, @greatest + 1)
+  proof units.next_birth_keeps_up(@unit, too_old, @least, @greatest + 1)
   prove every birth: i128 {
     (too_old < birth <= youngest)
       == any event in events.first..events.last + 1 { @holds(birth, event) }

@@ -2,48 +2,6 @@
 
 part of ages
 
-proof fn units_rise(unit: Unit, birth: Int, count: Int, later: Int, more: Int) {
-  claim if birth <= later and count <= more {
-    unit.completion(birth, count) <= unit.completion(later, more)
-  }
-
-  claim if birth <= later and count < more {
-    unit.completion(birth, count) < unit.completion(later, more)
-  }
-
-  if birth > later or count > more { return }
-  month_counting.completion_rises(birth, count, later, more)
-  month_counting.completion_rises(birth, 12 * count, later, 12 * more)
-}
-
-proof fn next_birth_keeps_up(unit: Unit, birth: Int, count: Int, more: Int) {
-  require count < more
-  claim unit.completion(birth + 1, count) <= unit.completion(birth, more)
-
-  month_counting.next_birth_keeps_up(birth, count)
-  month_counting.next_birth_keeps_up(birth, 12 * count)
-  month_counting.completion_rises(birth, count + 1, birth, more)
-  month_counting.completion_rises(birth, 12 * count + 1, birth, 12 * more)
-}
-
-pub proof fn shorter_lives_count_less(
-  unit: Unit,
-  count: Int,
-  birth: Int,
-  event: Int,
-  more: Int,
-  earlier: Int,
-  later: Int,
-) {
-  require unit.counts(count, birth, event) and unit.counts(more, earlier, later)
-  require birth == event or (earlier <= birth and event <= later)
-  claim count <= more
-
-  units_rise(unit, birth, 0, birth, count)
-  units_rise(unit, earlier, more + 1, earlier, 0)
-  units_rise(unit, earlier, more + 1, birth, count)
-}
-
 // A later birth can only fit an earlier event if each birth fits the other's event too.
 pub proof fn pairs_can_swap(age: Age, birth: Int, event: Int, later: Int, earlier: Int) {
   require age.holds(birth, event) and age.holds(later, earlier)
@@ -54,8 +12,8 @@ pub proof fn pairs_can_swap(age: Age, birth: Int, event: Int, later: Int, earlie
     months = 12 * age.least + rest.months
     month_counting.completion_rises(birth, months, later, months)
   } else {
-    units_rise(age.unit, birth, age.least, later, age.least)
-    units_rise(age.unit, birth, age.greatest + 1, later, age.greatest + 1)
+    units.units_rise(age.unit, birth, age.least, later, age.least)
+    units.units_rise(age.unit, birth, age.greatest + 1, later, age.greatest + 1)
   }
 }
 
@@ -69,9 +27,9 @@ proof fn events_of_a_range(age: Age, first: Int, last: Int, event: Int) {
 
   if first == last { return }
   events_of_a_range(age, first, last - 1, event)
-  next_birth_keeps_up(age.unit, last - 1, age.least, age.greatest + 1)
-  units_rise(age.unit, first, age.least, last, age.least)
-  units_rise(age.unit, last - 1, age.greatest + 1, last, age.greatest + 1)
+  units.next_birth_keeps_up(age.unit, last - 1, age.least, age.greatest + 1)
+  units.units_rise(age.unit, first, age.least, last, age.least)
+  units.units_rise(age.unit, last - 1, age.greatest + 1, last, age.greatest + 1)
 }
 
 proof fn births_of_a_range(age: Age, first: Int, last: Int, birth: Int) {
@@ -81,7 +39,7 @@ proof fn births_of_a_range(age: Age, first: Int, last: Int, birth: Int) {
   spec is_met = begins <= last and first < age.unit.completion(birth, age.greatest + 1)
   claim (any event in first..last + 1 { age.holds(birth, event) }) == is_met
 
-  units_rise(age.unit, birth, age.least, birth, age.greatest + 1)
+  units.units_rise(age.unit, birth, age.least, birth, age.greatest + 1)
   prove if is_met { age.holds(birth, max(first, begins)) }
 }
 

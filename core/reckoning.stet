@@ -3,9 +3,10 @@
 part reckoning_lemmas
 
 import time { Date, DayNumber }
-import ./ages { Age, Unit }
+import ./ages { Age }
 import ./day_set { DaySet, Run }
 import ./months
+import ./units { Unit }
 
 // Which of the two dates is being worked out from the other.
 pub type Sought = birth | event

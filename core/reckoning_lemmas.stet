@@ -100,7 +100,7 @@ proof fn latest_birth_is_youngest(
       }
     }
   } by {
-    ages.shorter_lives_count_less(
+    units.shorter_lives_count_less(
       unit,
       least,
       latest,
@@ -135,7 +135,7 @@ proof fn every_age_is_between(
       }
     }
   } by {
-    ages.shorter_lives_count_less(
+    units.shorter_lives_count_less(
       unit,
       count,
       birth,
