@@ -2,8 +2,9 @@
 
 part ages_lemmas
 
-import ./day_set { Run }
-import ./months as month_counting { are_alike, completion, first_event, last_birth }
+import ./age_ranges { AgeRange }
+import ./full_ages { FullAge }
+import ./months as month_counting { completion }
 import ./units { Unit }
 
 // From `least` to `greatest` completed units, including both. A full age is one number of years,
@@ -102,78 +103,19 @@ pub spec fn Age.holds(self, birth: Int, event: Int) -> Bool {
   }
 }
 
-// Returns the first and the last day on which someone born on one of these days is this age.
-internal fn Age.events(self, births: Run) -> (i128, i128)? {
-  proved require @remainder is none or are_alike(births.first, births.last)
-  claim if result is some((first, last)) { first <= last }
-  claim every event: i128 {
-    (result is some((first, last)) and first <= event <= last)
-      == any birth in births.first..births.last + 1 { @holds(birth, event) }
-  } by {
-    if @remainder is some(rest) {
-      events_of_a_full_age(self, rest, births.first, births.last, event)
-    } else {
-      events_of_a_range(self, births.first, births.last, event)
-    }
+// The two kinds of age are worked out in different ways. This is where the code tells them apart,
+// and puts years into months, and weeks into days.
+internal type Kind = range(AgeRange) | full(FullAge)
+
+internal fn Age.kind(self) -> Kind {
+  match @remainder {
+    some(rest) => :full(FullAge { months: i128(@least) * 12 + rest.months, days: rest.days })
+    none => :range(AgeRange {
+      begins: i128(@least) * @unit.size,
+      ends: (i128(@greatest) + 1) * @unit.size,
+      is_in_months: @unit.is_in_months,
+    })
   }
-
-  if @remainder is some(rest) {
-    months = i128(@least) * 12 + rest.months
-    day = first_event(births.first, months) + rest.days
-    if day >= first_event(births.first, months + 1) { return none }
-    return (day, day + (births.last - births.first))
-  }
-
-  proof units.units_rise(@unit, births.first, @least, births.last, @greatest + 1)
-  (@unit.first_event(births.first, @least), @unit.first_event(births.last, i128(@greatest) + 1) - 1)
-}
-
-// Returns the first and the last day of birth for someone who is this age on one of these days.
-internal fn Age.births(self, events: Run) -> (i128, i128)? {
-  proved require if @remainder is some(rest) {
-    are_alike(events.first - rest.days, events.last - rest.days)
-  }
-
-  claim if result is some((first, last)) { first <= last }
-  claim every birth: i128 {
-    (result is some((first, last)) and first <= birth <= last)
-      == any event in events.first..events.last + 1 { @holds(birth, event) }
-  }
-
-  if @remainder is some(rest) {
-    // The months were completed on this day and no earlier, and the next month not by the event.
-    months = i128(@least) * 12 + rest.months
-    completed = events.first - rest.days
-    too_old = max(last_birth(completed - 1, months), last_birth(events.first, months + 1))
-    youngest = last_birth(completed, months)
-    prove every birth: i128 {
-      (too_old < youngest and too_old < birth <= youngest + events.last - events.first)
-        == any event in events.first..events.last + 1 { @holds(birth, event) }
-    } by {
-      if events.first < events.last {
-        births_of_like_days(completed, events.last - rest.days, months, youngest, birth)
-      }
-
-      day = completion(birth, months) + rest.days
-      prove (too_old < youngest and too_old < birth <= youngest + events.last - events.first)
-        == (events.first <= day <= events.last and @holds(birth, day))
-    }
-
-    if too_old >= youngest { return none }
-    return (too_old + 1, youngest + (events.last - events.first))
-  }
-
-  too_old = @unit.last_birth(events.first, i128(@greatest) + 1)
-  youngest = @unit.last_birth(events.last, @least)
-  proof units.next_birth_keeps_up(@unit, too_old, @least, @greatest + 1)
-  prove every birth: i128 {
-    (too_old < birth <= youngest)
-      == any event in events.first..events.last + 1 { @holds(birth, event) }
-  } by {
-    births_of_a_range(self, events.first, events.last, birth)
-  }
-
-  (too_old + 1, youngest)
 }
 
 pub Age is Shown {

@@ -5,7 +5,7 @@ part day_set_lemmas
 import time { Date, DayNumber }
 
 // The calendar's ends.
-const first_day = -719_528
+pub const first_day = -719_528
 const last_day = 2_932_896
 
 // The days from `first` to `last`, including both.

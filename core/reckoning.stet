@@ -4,8 +4,8 @@ part reckoning_lemmas
 
 import time { Date, DayNumber }
 import ./ages { Age }
-import ./day_set { DaySet, Run }
-import ./months
+import ./day_set { DaySet, Run, first_day }
+import ./full_ages { Piece }
 import ./units { Unit }
 
 // Which of the two dates is being worked out from the other.
@@ -35,6 +35,7 @@ pub fn days_sought(sought: Sought, age: Age, given: DaySet) -> DaySet? {
   }
 
   proof dates_or_their_numbers(sought, age, given)
+  kind = age.kind()
   var found = DaySet.empty()
   for at, run in given.runs {
     invariant has_all_so_far(
@@ -42,53 +43,45 @@ pub fn days_sought(sought: Sought, age: Age, given: DaySet) -> DaySet? {
       sought,
       age,
       given,
-      if at == 0 { -719_528 } else { given.runs[at - 1].last + 1 },
+      if at == 0 { first_day } else { given.runs[at - 1].last + 1 },
     )
 
-    var next: Int = run.first
-    while next <= run.last {
-      invariant has_all_so_far(found, sought, age, given, next)
-      decreases run.last - next
-
-      known = first_piece(sought, age, Run { first: next, last: run.last })
-      if reach(sought, age, known) is some((first, last)) {
-        prove sought.fits_run(first, age, known) and sought.fits_run(last, age, known)
-        proof only_the_end_overlaps(found, sought, age, given, known)
+    match kind {
+      :range(range) => {
+        (first, last) = if sought is :birth { range.births(run) } else { range.events(run) }
+        proof fitting_days_can_be_added(found, sought, age, given, run, first, last)
         found.append_between(try in_calendar(first), try in_calendar(last))
       }
+      :full(full) => {
+        var next: Int = run.first
+        while next <= run.last {
+          invariant has_all_so_far(found, sought, age, given, next)
+          decreases run.last - next
 
-      next = known.last + 1
+          rest = Run { first: next, last: run.last }
+          Piece { known, fitting } = if sought is :birth {
+            full.births(rest)
+          } else {
+            full.events(rest)
+          }
+
+          prove every day: i128 {
+            (fitting is some((first, last)) and first <= day <= last)
+              == sought.fits_run(day, age, known)
+          }
+
+          if fitting is some((first, last)) {
+            proof fitting_days_can_be_added(found, sought, age, given, known, first, last)
+            found.append_between(try in_calendar(first), try in_calendar(last))
+          }
+
+          next = known.last + 1
+        }
+      }
     }
   }
 
   found
-}
-
-// Returns the first and the last day that fit the age with one of the known days.
-fn reach(sought: Sought, age: Age, known: Run) -> (i128, i128)? {
-  proved require is_one_piece(sought, age, known)
-  claim if result is some((first, last)) { first <= last }
-  claim every day: i128 {
-    (result is some((first, last)) and first <= day <= last) == sought.fits_run(day, age, known)
-  }
-
-  if sought is :birth { age.births(known) } else { age.events(known) }
-}
-
-spec fn is_one_piece(sought: Sought, age: Age, run: Run) -> Bool {
-  rest = age.remainder else return true
-  back = if sought is :birth { rest.days } else { 0 }
-  months.are_alike(run.first - back, run.last - back)
-}
-
-// Returns as much of the run as can be worked on at once. A full age can leave gaps around the ends
-// of months, so it takes those days one at a time.
-fn first_piece(sought: Sought, age: Age, run: Run) -> Run {
-  claim result.first == run.first and result.last <= run.last and is_one_piece(sought, age, result)
-
-  rest = age.remainder else return run
-  alike = months.alike_after(if sought is :birth { run.first - rest.days } else { run.first })
-  Run { first: run.first, last: min(run.first + alike, run.last) }
 }
 
 fn in_calendar(day: i128) -> DayNumber? { DayNumber.of(try Int.of(day)) }

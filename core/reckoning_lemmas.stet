@@ -25,6 +25,23 @@ proof fn dates_or_their_numbers(sought: Sought, age: Age, given: DaySet) {
   }
 }
 
+proof fn fitting_days_can_be_added(
+  found: DaySet,
+  sought: Sought,
+  age: Age,
+  given: DaySet,
+  known: Run,
+  first: i128,
+  last: i128,
+) {
+  require has_all_so_far(found, sought, age, given, known.first) and first <= last
+  require every day: i128 { (first <= day <= last) == sought.fits_run(day, age, known) }
+  claim sought.fits_run(first, age, known) and sought.fits_run(last, age, known)
+  claim found.can_append(first, last)
+
+  only_the_end_overlaps(found, sought, age, given, known)
+}
+
 proof fn only_the_end_overlaps(found: DaySet, sought: Sought, age: Age, given: DaySet, run: Run) {
   require has_all_so_far(found, sought, age, given, run.first)
   claim every day: Int {

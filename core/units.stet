@@ -3,7 +3,7 @@
 part units_lemmas
 
 import time { DayNumber }
-import ./months as month_counting { FarNumber, completion, first_event, last_birth, months_between }
+import ./months as month_counting { completion, months_between }
 
 // A unit's size is in months, or else in days.
 pub table Unit | noun: Str | size: Int | is_in_months: Bool {
@@ -26,20 +26,6 @@ pub spec fn Unit.completion(self, birth: Int, count: Int) -> Int {
 // Whether someone has completed just this many units on the day of the event.
 pub spec fn Unit.counts(self, count: Int, birth: Int, event: Int) -> Bool {
   birth <= event and @completion(birth, count) <= event < @completion(birth, count + 1)
-}
-
-internal fn Unit.first_event(self, birth: DayNumber, count: i128) -> FarNumber {
-  require -(1 << 63) <= count <= 1 << 63
-  claim result == @completion(birth, count)
-
-  if @is_in_months { first_event(birth, count * @size) } else { birth + count * @size }
-}
-
-internal fn Unit.last_birth(self, event: DayNumber, count: i128) -> FarNumber {
-  require -(1 << 63) <= count <= 1 << 63
-  claim every birth: i128 { (birth <= result) == (@completion(birth, count) <= event) }
-
-  if @is_in_months { last_birth(event, count * @size) } else { event - count * @size }
 }
 
 // Returns how many units are completed by the event.
