@@ -241,7 +241,8 @@ pub fn DaySet.shifted(self, days: Int) -> DaySet? {
     every day: DayNumber { moved.includes(day) == @includes(day - days) }
   }
 
-  // The ends go first, so that a shift that's too far is refused at once.
+  // The ends go first, so that a shift that's too far is refused at once. That also limits `days`,
+  // which shows `stet check` that the sums below can't overflow.
   _ = try DayNumber.of(try @first().checked_add(days))
   _ = try DayNumber.of(try @last().checked_add(days))
 
@@ -254,6 +255,10 @@ pub fn DaySet.shifted(self, days: Int) -> DaySet? {
     }
 
     (first, last) = (run.first + days, run.last + days)
+
+    // This never returns, since each run lies between the ends. But only the set's claim says so,
+    // which `stet check` doesn't use, and a guard on the Run would stop a release under
+    // `must not panic`.
     if first < first_day or last_day < last { return none }
     moved.push(Run { first, last })
   }
@@ -267,6 +272,10 @@ pub spec fn is_in_calendar(day: Int) -> Bool { -719_528 <= day <= 2_932_896 }
 pub fn DaySet.closest_days(self, other: DaySet) -> (DayNumber, DayNumber) {
   require not @is_empty() and not other.is_empty()
   claim @includes(result.0) and other.includes(result.1)
+
+  // The next claim covers this one, but `stet check` only uses a short claim. Without it, a guard
+  // in `days_apart`, that the least is within the greatest, would stop a release under
+  // `must not panic`.
   claim distance(result) <= distance((@first(), other.first()))
   claim every a: DayNumber {
     every b: DayNumber {

@@ -14,8 +14,11 @@ const shortest_month = 28
 // 1 January of the year 0, which begins month 0.
 const first_day = -719_528
 
-// These leave room for any Int of years, of either sign, and keep the arithmetic within an i128.
+// These leave room for any Int of years, and keep the arithmetic within an i128.
 pub type FarNumber = i128 where -(1 << 100) <= it <= 1 << 100
+
+// No age has a negative count, but only Age's claim says so, which `stet check` doesn't use.
+// Starting this at 0 would leave guards in `Age.kind` that stop a release under `must not panic`.
 pub type Count = i128 where -(1 << 70) <= it <= 1 << 70
 
 // What it means to complete a number of months. That's on the birth's day of the month, or in a

@@ -68,6 +68,8 @@ fn without_holes(days: [Day]) -> List<Day> {
     result.has(day) == (not days.is_empty() and days[0] <= day <= days[days.size - 1])
   }
 
+  // The list is never empty, but `stet check` can't see that in a survey. So a `require` would
+  // leave a guard, which would stop a release under `must not panic`.
   if days.is_empty() { return [] }
   var filled = List<Day>()
   for day in days[0]..days[days.size - 1] + 1 { filled.push(day) }
@@ -75,10 +77,11 @@ fn without_holes(days: [Day]) -> List<Day> {
 }
 
 // The year is a circle, so the shortest part that has all these days leaves out their widest gap.
-// With no days there are no gaps between them, and it's the whole year.
 fn shortest_part_of_year(month_days: [MonthDay]) -> Fact {
   claim result is :part_of_year(_, _)
 
+  // This never happens, and is here for `stet check`, as in `without_holes`. With no days there are
+  // no gaps between them, so it's the whole year.
   if month_days.is_empty() { return :part_of_year((1, 1), (12, 31)) }
   var from = month_days[0], to = month_days[month_days.size - 1]
   var widest_gap = place_in_year(from) + 366 - place_in_year(to)
