@@ -17,9 +17,9 @@ pub fn days_where(
       == (first <= date <= last and keeps_year(date.year) and keeps(date))
   }
 
-  var found = DaySet.empty(), patterns = Map<YearKind, DaySet>()
+  var found = DaySet.empty(), days_by_kind = Map<YearKind, DaySet>()
   for year in first.year..last.year + 1 {
-    invariant every kind, pattern in patterns { is_pattern_of(kind, pattern, keeps) }
+    invariant every kind, kept_days in days_by_kind { are_days_kept_in(kind, kept_days, keeps) }
     invariant every date: Date {
       found.includes(date.day_number())
         == (first <= date <= last and date.year < year and keeps_year(date.year) and keeps(date))
@@ -27,15 +27,15 @@ pub fn days_where(
 
     if not keeps_year(year) { continue }
     kind = kind_of(year)
-    pattern = patterns.get_or_insert_by(kind, () => pattern_of(year, keeps))
-    prove is_pattern_of(kind, pattern, keeps)
+    kept_days = days_by_kind.get_or_insert_by(kind, () => days_kept_in(year, keeps))
+    prove are_days_kept_in(kind, kept_days, keeps)
     prove every day: DayNumber {
-      if found.includes(day) { day < start_of(year) }
+      if found.includes(day) { day < new_years_day(year) }
     } by {
       time.date_round_trip_from_day(day)
     }
 
-    found.append_shifted(pattern, start_of(year), first.day_number(), last.day_number())
+    found.append_shifted(kept_days, new_years_day(year), first.day_number(), last.day_number())
   }
 
   found
@@ -61,7 +61,7 @@ pub fn new_year_seasons(
     }
 
     prove every day: DayNumber {
-      if found.includes(day) { day < start_of(year) }
+      if found.includes(day) { day < new_years_day(year) }
     } by {
       time.date_round_trip_from_day(day)
     }
@@ -122,47 +122,47 @@ fn kind_of(year: Year) -> YearKind {
   }
 }
 
-fn start_of(year: Year) -> DayNumber { Date { year, month: 1, day: 1 }.day_number() }
+fn new_years_day(year: Year) -> DayNumber { Date { year, month: 1, day: 1 }.day_number() }
 
 // Returns the days of a year that pass the test, counting 1 January as day 0.
-fn pattern_of(year: Year, keeps: pure fn(Date) -> Bool) -> DaySet {
+fn days_kept_in(year: Year, keeps: pure fn(Date) -> Bool) -> DaySet {
   proved require ignores_the_year(keeps)
-  claim is_pattern_of(kind_of(year), result, keeps)
+  claim are_days_kept_in(kind_of(year), result, keeps)
 
-  var pattern = DaySet.empty()
-  start = start_of(year)
+  var kept_days = DaySet.empty()
+  start = new_years_day(year)
   end = Date { year, month: 12, day: 31 }.day_number()
   for day in 0..366 {
     invariant every other: Int {
-      pattern.includes(other)
+      kept_days.includes(other)
         == (0 <= other < day
           and start + other <= end
           and keeps(Date.from_day_number(start + other)))
     }
 
     if start + day <= end and keeps(Date.from_day_number(start + day)) {
-      pattern.append(Run { first: day, last: day })
+      kept_days.append(Run { first: day, last: day })
     }
   }
 
   prove every date: Date {
     if kind_of(date.year) == kind_of(year) {
-      pattern.includes(date.day_number() - start_of(date.year)) == keeps(date)
+      kept_days.includes(date.day_number() - new_years_day(date.year)) == keeps(date)
     }
   } by {
     years_of_a_kind_agree(date, year)
   }
 
-  pattern
+  kept_days
 }
 
-spec fn is_pattern_of(kind: YearKind, pattern: DaySet, keeps: fn(Date) -> Bool) -> Bool {
+spec fn are_days_kept_in(kind: YearKind, kept_days: DaySet, keeps: fn(Date) -> Bool) -> Bool {
   (every day: Int {
-    if pattern.includes(day) { 0 <= day < kind.length }
+    if kept_days.includes(day) { 0 <= day < kind.length }
   })
     and every date: Date {
       if kind_of(date.year) == kind {
-        pattern.includes(date.day_number() - start_of(date.year)) == keeps(date)
+        kept_days.includes(date.day_number() - new_years_day(date.year)) == keeps(date)
       }
     }
 }
@@ -170,12 +170,12 @@ spec fn is_pattern_of(kind: YearKind, pattern: DaySet, keeps: fn(Date) -> Bool) 
 proof fn years_of_a_kind_agree(date: Date, year: Year) {
   require kind_of(date.year) == kind_of(year)
 
-  spec day = date.day_number() - start_of(date.year)
+  spec day = date.day_number() - new_years_day(date.year)
   claim 0 <= day < kind_of(year).length
-  claim Date.from_day_number(start_of(year) + day).month == date.month
-  claim Date.from_day_number(start_of(year) + day).day == date.day
-  claim Date.from_day_number(start_of(year) + day).weekday() == date.weekday()
+  claim Date.from_day_number(new_years_day(year) + day).month == date.month
+  claim Date.from_day_number(new_years_day(year) + day).day == date.day
+  claim Date.from_day_number(new_years_day(year) + day).weekday() == date.weekday()
 
   twin = Date { year, month: date.month, day: date.day }
-  prove twin.day_number() == start_of(year) + day
+  prove twin.day_number() == new_years_day(year) + day
 }

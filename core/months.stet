@@ -56,9 +56,9 @@ pub fn first_event(birth: Int, months: Count) -> FarNumber {
   claim result == completion(birth, months)
 
   (month, days_in) = locate(birth)
-  day = start_of(month + months) + days_in
+  day = first_of_month(month + months) + days_in
   proof month_has_a_length(month + months)
-  if days_in < shortest_month { day } else { min(day, start_of(month + months + 1)) }
+  if days_in < shortest_month { day } else { min(day, first_of_month(month + months + 1)) }
 }
 
 // Returns the last day of birth for someone who has completed this many months by the event.
@@ -73,9 +73,9 @@ pub fn last_birth(event: Int, months: Count) -> FarNumber {
   }
 
   (month, days_in) = locate(event)
-  day = start_of(month - months) + days_in
+  day = first_of_month(month - months) + days_in
   proof last_birth_is_last(event, months)
-  if days_in < shortest_month { day } else { min(day, start_of(month - months + 1) - 1) }
+  if days_in < shortest_month { day } else { min(day, first_of_month(month - months + 1) - 1) }
 }
 
 // Returns how many months are completed by the event.
@@ -116,7 +116,7 @@ fn locate(day: Int) -> (Int, Int) {
   (Int(cycles * cycle_months) + twin.year * 12 + twin.month - 1, twin.day - 1)
 }
 
-fn start_of(month: FarNumber) -> i128 {
+fn first_of_month(month: FarNumber) -> i128 {
   claim result == month_start(month)
 
   cycles = cycles_outside(month, cycle_months)

@@ -42,25 +42,25 @@ type Count = Int where 0 <= it <= 120
 type Width = Int where 0 <= it <= 3
 type Months = Int where 0 <= it <= 11
 type Days = Int where 0 <= it <= 30
-type Said = range(Count, Width, Unit) | full(Count, Months, Days)
+type DrawnAge = range(Count, Width, Unit) | full(Count, Months, Days)
 
-fn age_of(said: Said) -> Age {
-  match said {
+fn age_of(drawn: DrawnAge) -> Age {
+  match drawn {
     :range(least, width, unit) => Age.range(least, least + width, unit)
     :full(years, months, days) => Age.full(years, months, days)
   }
 }
 
-fn is_true(said: Said, birth: Int, event: Int) -> Bool {
-  birth <= event and match said {
+fn is_true(drawn: DrawnAge, birth: Int, event: Int) -> Bool {
+  birth <= event and match drawn {
     :range(least, width, unit) => least <= completed(unit, birth, event) <= least + width
     :full(years, months, days) => months_and_days(birth, event) == (years * 12 + months, days)
   }
 }
 
 // Only pairs that are about this far apart are tried. Months stray under 5 days from their average.
-fn rough_days(said: Said) -> (Int, Int) {
-  (least, greatest) = match said {
+fn rough_days(drawn: DrawnAge) -> (Int, Int) {
+  (least, greatest) = match drawn {
     :range(count, width, unit) => (average_days(count, unit), average_days(count + width + 1, unit))
     :full(years, months, days) => {
       middle = average_days(years * 12 + months, :months) + days
@@ -92,14 +92,14 @@ fn days_near(given: [Int], least: Int, greatest: Int, fits: fn(Int, Int) -> Bool
   found.keys().sorted()
 }
 
-fn births_of(events: [Int], said: Said) -> List<Int> {
-  (least, greatest) = rough_days(said)
-  days_near(events, -greatest, -least, (birth, event) => is_true(said, birth, event))
+fn births_of(events: [Int], drawn: DrawnAge) -> List<Int> {
+  (least, greatest) = rough_days(drawn)
+  days_near(events, -greatest, -least, (birth, event) => is_true(drawn, birth, event))
 }
 
-fn events_of(births: [Int], said: Said) -> List<Int> {
-  (least, greatest) = rough_days(said)
-  days_near(births, least, greatest, (event, birth) => is_true(said, birth, event))
+fn events_of(births: [Int], drawn: DrawnAge) -> List<Int> {
+  (least, greatest) = rough_days(drawn)
+  days_near(births, least, greatest, (event, birth) => is_true(drawn, birth, event))
 }
 
 fn expect_days(days: [Int], work_out: fn() -> PartialDate fails OutsideCalendar | Contradiction) {
@@ -113,49 +113,49 @@ fn expect_days(days: [Int], work_out: fn() -> PartialDate fails OutsideCalendar 
   }
 }
 
-fn expect_both_ways(date: PartialDate, days: [Int], said: Said) {
-  age = age_of(said)
-  expect_days(births_of(days, said), () => date.birth_if_aged(age))
-  expect_days(events_of(days, said), () => date.event_at_age(age))
+fn expect_both_ways(date: PartialDate, days: [Int], drawn: DrawnAge) {
+  age = age_of(drawn)
+  expect_days(births_of(days, drawn), () => date.birth_if_aged(age))
+  expect_days(events_of(days, drawn), () => date.event_at_age(age))
 }
 
 test "a birth or an event has the model's days, and an honest description" (
   memory: Memory,
-  said: Said,
+  drawn: DrawnAge,
 ) {
   (date, days) = model.remembered_date_and_days(memory)
-  expect_both_ways(date, days, said)
+  expect_both_ways(date, days, drawn)
 }
 
 // Generated dates and ages seldom meet at the end of a short month.
 test "each day around February agrees with the model" {
   year = each(0, 1896, 1899, 9999)
-  said = each(
-    Said.range(0, 0, :years),
-    Said.range(4, 0, :years),
-    Said.range(1, 0, :months),
-    Said.range(11, 2, :months),
-    Said.full(0, 0, 28),
-    Said.full(0, 1, 0),
-    Said.full(0, 1, 29),
-    Said.full(0, 11, 30),
-    Said.full(1, 0, 29),
-    Said.full(1, 1, 28),
+  drawn = each(
+    DrawnAge.range(0, 0, :years),
+    DrawnAge.range(4, 0, :years),
+    DrawnAge.range(1, 0, :months),
+    DrawnAge.range(11, 2, :months),
+    DrawnAge.full(0, 0, 28),
+    DrawnAge.full(0, 1, 0),
+    DrawnAge.full(0, 1, 29),
+    DrawnAge.full(0, 11, 30),
+    DrawnAge.full(1, 0, 29),
+    DrawnAge.full(1, 1, 28),
   )
 
   for day in year_starts[year] + 25..year_starts[year] + 95 {
-    expect_both_ways(exactly("{calendar.date_at(day)}"), [day], said)
+    expect_both_ways(exactly("{calendar.date_at(day)}"), [day], drawn)
   }
 }
 
-test "scattered dates agree with the model" (said: Said) {
+test "scattered dates agree with the model" (drawn: DrawnAge) {
   for account in [
     Account { earliest_year: 1899, latest_year: 1904, day: "3?" },
     Account { year: "1896", weekday: :monday },
     Account { year: "189?", month: "02", day: "2?" },
   ] {
     (date, days) = model.date_and_days(account)
-    expect_both_ways(date, days, said)
+    expect_both_ways(date, days, drawn)
   }
 }
 
@@ -173,9 +173,9 @@ test "the least and the greatest age are the model's" (
     days_from_middle: (9 * a.days_from_middle + b.days_from_middle) / 10,
   }
 
-  drawn = if is_near { near } else { b }
+  other = if is_near { near } else { b }
   (event, events) =
-    model.remembered_date_and_days(Memory { ..drawn, years_before: 1, years_after: 0 })
+    model.remembered_date_and_days(Memory { ..other, years_before: 1, years_after: 0 })
 
   ages = births.flat_map(
     born => events.filter(day => born <= day).map(day => completed(unit, born, day))

@@ -19,8 +19,8 @@ pub fn exactly(day: Str) -> PartialDate { between(day, day) }
 // others.
 pub fn expect_honest(date: PartialDate, possible: [Int]) {
   description = date.describe()
-  (said, remark) = description.cut_text(" (")
-  fitting = reader.days_fitting(said)
+  (words, remark) = description.cut_text(" (")
+  fitting = reader.days_fitting(words)
   expect Set.of(fitting).has_all(Set.of(possible))
   if fitting.size == possible.size {
     expect remark is none

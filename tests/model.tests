@@ -160,8 +160,8 @@ pub fn shift_within_calendar(shift: Int, positions: [Int]) -> Int {
   shift.clamp(-positions[0], last_position - positions[positions.size - 1])
 }
 
-pub fn matches(pattern: Str, digits: Str) -> Bool {
-  for at, wanted in pattern.bytes {
+pub fn matches(form: Str, digits: Str) -> Bool {
+  for at, wanted in form.bytes {
     if wanted != '?' and wanted != digits[at] { return false }
   }
 

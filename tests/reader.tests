@@ -29,18 +29,18 @@ pub fn days_fitting(description: Str) -> List<Int> {
   fitting.map(day => day.position)
 }
 
-// Whether the ending is one range, with a limit that every day of the pattern meets.
-fn has_idle_limit(pattern: [Str], ending: [Str]) -> Bool {
+// Whether the ending is one range, with a limit that every day of the beginning meets.
+fn has_idle_limit(beginning: [Str], ending: [Str]) -> Bool {
   (start, end) = read_range(ending) else return false
-  (start is some(first) and not has_day(pattern, 0, first / 10_000, day => key(day) < first))
-    or (end is some(last) and not has_day(pattern, last / 10_000, 9999, day => key(day) > last))
+  (start is some(first) and not has_day(beginning, 0, first / 10_000, day => key(day) < first))
+    or (end is some(last) and not has_day(beginning, last / 10_000, 9999, day => key(day) > last))
 }
 
-// Whether some day of these years fits the pattern and passes the test.
-fn has_day(pattern: [Str], first_year: Int, last_year: Int, passes: fn(Day) -> Bool) -> Bool {
+// Whether some day of these years fits the beginning and passes the test.
+fn has_day(beginning: [Str], first_year: Int, last_year: Int, passes: fn(Day) -> Bool) -> Bool {
   for year in first_year..=last_year {
     var days = calendar.days_of(year), at = 0
-    while at < pattern.size { at += read_phrase(pattern[at..], edit days) }
+    while at < beginning.size { at += read_phrase(beginning[at..], edit days) }
     if days.any(day => passes(day)) { return true }
   }
 

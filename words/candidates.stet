@@ -10,8 +10,8 @@ import ./facts { Fact, MonthDay, are_narrowest_first }
 import ./survey { Survey, are_shared_digits, shared_digits }
 
 // Whether the date fits each of these facts that's true of the whole set.
-pub spec fn fits_the_true_ones(said: [Fact], days: DaySet, date: Date) -> Bool {
-  every fact in said {
+pub spec fn fits_the_true_ones(facts: [Fact], days: DaySet, date: Date) -> Bool {
+  every fact in facts {
     if fact.holds_of_all(days) { fact.holds(date) }
   }
 }
@@ -43,17 +43,17 @@ pub fn of(days: DaySet) -> List<Fact> {
   prove Fact.days_of_month(days_of_month).implies(:days_of_month(day_range))
 
   months = seen.months()
-  pattern = shared_digits(seen.years)
+  form = shared_digits(seen.years)
   prove every day in days_of_month {
     any date: Date { has(days, date) and date.day == day }
   } by {
     prove any month_day in seen.month_days { month_day.1 == day }
   }
 
-  proof resembles_by_parts(days, first, last, seen.years, pattern, months, days_of_month)
+  proof resembles_by_parts(days, first, last, seen.years, form, months, days_of_month)
   [
     :days_of_month(days_of_month),
-    :year_digits(pattern),
+    :year_digits(form),
     :between(first, last),
     shortest_part_of_year(seen.month_days),
     :days_of_month(day_range),

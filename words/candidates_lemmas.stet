@@ -8,7 +8,7 @@ proof fn resembles_by_parts(
   first: Date,
   last: Date,
   years: [Year],
-  pattern: Str,
+  form: Str,
   months: [Month],
   days_of_month: [Day],
 ) {
@@ -34,24 +34,24 @@ proof fn resembles_by_parts(
     any date: Date { has(days, date) and date.day == day }
   }
 
-  require pattern.size == 4 and are_shared_digits(pattern.bytes, years)
+  require form.size == 4 and are_shared_digits(form.bytes, years)
   claim every date: Date {
-    if has(days, date) { digits.could_spell(pattern.bytes, date.year) }
+    if has(days, date) { digits.could_spell(form.bytes, date.year) }
   }
 
   claim every date: Date {
     if first <= date <= last
         and months.has(date.month)
         and days_of_month.has(date.day)
-        and digits.could_spell(pattern.bytes, date.year)
+        and digits.could_spell(form.bytes, date.year)
         and (date.weekday() == first.weekday()
           or any other: Date { has(days, other) and other.weekday() != first.weekday() }) {
       resembles(date, days)
     }
   } by {
-    digits.year_by_place(pattern.bytes, date.year)
+    digits.year_by_place(form.bytes, date.year)
     prove every place in 0..4 { plain.has_like_digit(date, days, place) } by {
-      cases pattern.bytes[place] == '?'
+      cases form.bytes[place] == '?'
     }
   }
 }

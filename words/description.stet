@@ -75,7 +75,7 @@ fn are_stretches_shorter(days: DaySet, outline: Outline) -> Bool {
 }
 
 pub fn Description.words(self) -> Text {
-  said = spell(@phrases)
-  Remark { possible, allowed } = @remark else return said
-  "{said} (only {possible.with_commas()} of those {allowed.with_commas()} days are possible)"
+  text = spell(@phrases)
+  Remark { possible, allowed } = @remark else return text
+  "{text} (only {possible.with_commas()} of those {allowed.with_commas()} days are possible)"
 }

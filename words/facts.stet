@@ -28,13 +28,13 @@ pub fn Fact.holds(self, date: Date) -> Bool {
       day = (date.month, date.day)
       if from <= to { from <= day <= to } else { from <= day or day <= to }
     }
-    :year_digits(pattern) => digits.fits(pattern, date.year)
+    :year_digits(form) => digits.fits(form, date.year)
     :between(first, last) => first <= date <= last
   }
 }
 
-pub spec fn all_hold(pattern: [Fact], date: Date) -> Bool {
-  every fact in pattern { fact.holds(date) }
+pub spec fn all_hold(facts: [Fact], date: Date) -> Bool {
+  every fact in facts { fact.holds(date) }
 }
 
 pub spec fn Fact.holds_of_all(self, days: DaySet) -> Bool {
@@ -54,17 +54,17 @@ pub spec fn Fact.kind(self) -> Int {
   }
 }
 
-pub spec fn are_of_different_kinds(said: [Fact]) -> Bool {
-  every j in 0..said.size {
-    every i in 0..j { said[i].kind() != said[j].kind() }
+pub spec fn are_of_different_kinds(facts: [Fact]) -> Bool {
+  every j in 0..facts.size {
+    every i in 0..j { facts[i].kind() != facts[j].kind() }
   }
 }
 
 // Whether each fact implies any later one of its kind.
-pub spec fn are_narrowest_first(said: [Fact]) -> Bool {
-  every j in 0..said.size {
+pub spec fn are_narrowest_first(facts: [Fact]) -> Bool {
+  every j in 0..facts.size {
     every i in 0..j {
-      if said[i].kind() == said[j].kind() { said[i].implies(said[j]) }
+      if facts[i].kind() == facts[j].kind() { facts[i].implies(facts[j]) }
     }
   }
 }

@@ -6,36 +6,36 @@ import ./facts { Fact, all_hold }
 import ./outline { days_fitting }
 import ./phrases { Phrase, all_allow }
 
-// This and `is_idle_end` search a year at a time, since even a rare pattern has a day within a few
+// This and `is_idle_end` search a year at a time, since even rare facts fit a day within a few
 // decades of each end of the calendar.
-pub fn is_idle_start(first: Date, pattern: [Fact]) -> Bool {
+pub fn is_idle_start(first: Date, facts: [Fact]) -> Bool {
   claim result == every date: Date {
-    if all_hold(pattern, date) { first <= date }
+    if all_hold(facts, date) { first <= date }
   }
 
   for year in 0..first.year + 1 {
     invariant every date: Date {
-      if all_hold(pattern, date) { year <= date.year }
+      if all_hold(facts, date) { year <= date.year }
     }
 
-    fitting = days_fitting(year, year, pattern)
+    fitting = days_fitting(year, year, facts)
     if not fitting.is_empty() { return first <= Date.from_day_number(fitting.first()) }
   }
 
   true
 }
 
-pub fn is_idle_end(last: Date, pattern: [Fact]) -> Bool {
+pub fn is_idle_end(last: Date, facts: [Fact]) -> Bool {
   claim result == every date: Date {
-    if all_hold(pattern, date) { date <= last }
+    if all_hold(facts, date) { date <= last }
   }
 
   for year in reverse last.year..10_000 {
     invariant every date: Date {
-      if all_hold(pattern, date) { date.year < year }
+      if all_hold(facts, date) { date.year < year }
     }
 
-    fitting = days_fitting(year, year, pattern)
+    fitting = days_fitting(year, year, facts)
     if not fitting.is_empty() { return Date.from_day_number(fitting.last()) <= last }
   }
 
@@ -43,7 +43,7 @@ pub fn is_idle_end(last: Date, pattern: [Fact]) -> Bool {
 }
 
 pub spec fn has_no_limits(phrase: Phrase) -> Bool {
-  start_of(phrase) is none and end_of(phrase) is none
+  start_limit(phrase) is none and end_limit(phrase) is none
 }
 
 pub spec fn has_no_idle_limit(phrases: [Phrase]) -> Bool { has_no_idle_limit_after([], phrases) }
@@ -52,12 +52,12 @@ pub spec fn has_no_idle_limit(phrases: [Phrase]) -> Bool { has_no_idle_limit_aft
 // form keeps its limits, so those don't count.
 pub spec fn has_no_idle_limit_after(facts: [Fact], phrases: [Phrase]) -> Bool {
   (any phrase in phrases { phrase is :year_form(_) }) or every at, phrase in phrases {
-    (if start_of(phrase) is some(first) {
+    (if start_limit(phrase) is some(first) {
       any date: Date {
         date < first and all_hold(facts, date) and others_allow(phrases, at, date)
       }
     })
-      and (if end_of(phrase) is some(last) {
+      and (if end_limit(phrase) is some(last) {
         any date: Date {
           last < date and all_hold(facts, date) and others_allow(phrases, at, date)
         }
@@ -65,12 +65,12 @@ pub spec fn has_no_idle_limit_after(facts: [Fact], phrases: [Phrase]) -> Bool {
   }
 }
 
-spec fn others_allow(said: [Phrase], left_out: Int, date: Date) -> Bool {
-  every at, phrase in said { at == left_out or phrase.allows(date) }
+spec fn others_allow(phrases: [Phrase], left_out: Int, date: Date) -> Bool {
+  every at, phrase in phrases { at == left_out or phrase.allows(date) }
 }
 
 // Only a range of years or of dates has a start or an end. A single year or a list has neither.
-spec fn start_of(phrase: Phrase) -> Date? {
+spec fn start_limit(phrase: Phrase) -> Date? {
   match phrase {
     :in_years(year, _) | :year_range(year, _) | :in_decade(year) | :in_or_after(year) => Date {
       year,
@@ -82,7 +82,7 @@ spec fn start_of(phrase: Phrase) -> Date? {
   }
 }
 
-spec fn end_of(phrase: Phrase) -> Date? {
+spec fn end_limit(phrase: Phrase) -> Date? {
   match phrase {
     :in_years(_, year) | :year_range(_, year) | :in_or_before(year) => Date {
       year,

@@ -8,7 +8,7 @@ import ../core/day_set { DaySet }
 import ../core/digits
 import ../core/plain { is_plain }
 import ./candidates
-import ./facts { Fact, MonthDay }
+import ./facts { Fact, MonthDay, are_narrowest_first, are_of_different_kinds, leave_one_out }
 
 // A range of years and some facts, which together allow the days in `fitting`.
 pub type Outline {
@@ -18,7 +18,7 @@ pub type Outline {
   pub readonly fitting: DaySet,
 }
   // It never needs two facts of one kind, as one would imply the other.
-  claim facts.are_of_different_kinds(@facts)
+  claim are_of_different_kinds(@facts)
   claim every fact in @facts { fact.is_within_years(@first_year, @last_year) }
 
 pub spec fn Outline.allows(self, date: Date) -> Bool {
@@ -109,11 +109,11 @@ pub fn Outline.of(days: DaySet) -> Outline {
   last = Date.from_day_number(days.last())
 
   proposed = candidates.of(days)
-  var said = proposed.filter(fact => is_true_of_all(fact, days))
-  var fitting = days_fitting(first.year, last.year, said)
+  var facts = proposed.filter(fact => is_true_of_all(fact, days))
+  var fitting = days_fitting(first.year, last.year, facts)
   prove if is_plain(days) { fitting == days } by {
     prove every fact in proposed {
-      if fact.holds_of_all(days) { said.has(fact) }
+      if fact.holds_of_all(days) { facts.has(fact) }
     }
 
     prove every date: Date {
@@ -125,42 +125,42 @@ pub fn Outline.of(days: DaySet) -> Outline {
 
   // Leave out each fact that adds too little to the others.
   var at = 0
-  while at < said.size {
+  while at < facts.size {
     // `fitting` is always just the days that the remaining facts allow.
     invariant every date: Date {
       fitting.includes(date.day_number())
-        == (first.year <= date.year <= last.year and every fact in said { fact.holds(date) })
+        == (first.year <= date.year <= last.year and every fact in facts { fact.holds(date) })
     }
 
-    invariant every fact in said {
+    invariant every fact in facts {
       fact.holds_of_all(days) and fact.is_within_years(first.year, last.year)
     }
 
     invariant if is_plain(days) { fitting == days }
-    invariant facts.are_narrowest_first(said)
-    invariant facts.are_of_different_kinds(said[..at])
-    decreases (said.size, said.size - at)
+    invariant are_narrowest_first(facts)
+    invariant are_of_different_kinds(facts[..at])
+    decreases (facts.size, facts.size - at)
 
-    others = said[..at] + said[at + 1..]
-    proof facts.leave_one_out(said, at)
+    others = facts[..at] + facts[at + 1..]
+    proof leave_one_out(facts, at)
     wider = days_fitting(first.year, last.year, others)
 
     // A second fact of one kind adds nothing to the first, so it's always left out.
-    prove if any i in 0..at { said[i].kind() == said[at].kind() } { wider == fitting } by {
+    prove if any i in 0..at { facts[i].kind() == facts[at].kind() } { wider == fitting } by {
       day_set.same_dates_same_runs(wider, fitting)
     }
 
     if is_close_enough(wider, fitting, days) {
       // A fact that was kept may rule out too small a share, once more days are allowed.
       if wider != fitting { at = 0 }
-      said = others
+      facts = others
       fitting = wider
     } else {
       at += 1
     }
   }
 
-  Outline { first_year: first.year, last_year: last.year, facts: said, fitting }
+  Outline { first_year: first.year, last_year: last.year, facts, fitting }
 }
 
 // Words that can be exact have to stay exact. Where they can't be, a clause that rules out only a
@@ -182,20 +182,20 @@ fn is_true_of_all(fact: Fact, days: DaySet) -> Bool {
   kept == days
 }
 
-pub fn days_fitting(first_year: Year, last_year: Year, said: [Fact]) -> DaySet {
+pub fn days_fitting(first_year: Year, last_year: Year, facts: [Fact]) -> DaySet {
   claim every date: Date {
     result.includes(date.day_number())
-      == (first_year <= date.year <= last_year and every fact in said { fact.holds(date) })
+      == (first_year <= date.year <= last_year and every fact in facts { fact.holds(date) })
   }
 
   // Bounds narrow the search.
   var first = Date { year: first_year, month: 1, day: 1 }
   var last = Date { year: last_year, month: 12, day: 31 }
-  for at, fact in said {
+  for at, fact in facts {
     invariant every date: Date {
       (first <= date <= last)
         == (first_year <= date.year <= last_year and every i in 0..at {
-          if said[i] is :between(_, _) { said[i].holds(date) }
+          if facts[i] is :between(_, _) { facts[i].holds(date) }
         })
     }
 
@@ -209,11 +209,11 @@ pub fn days_fitting(first_year: Year, last_year: Year, said: [Fact]) -> DaySet {
   calendar.days_where(
     first,
     last,
-    year => said.all(fact => if fact is :year_digits(pattern) {
-      digits.fits(pattern, year)
+    year => facts.all(fact => if fact is :year_digits(form) {
+      digits.fits(form, year)
     } else {
       true
     }),
-    date => said.all(fact => fact is :year_digits(_) | :between(_, _) or fact.holds(date)),
+    date => facts.all(fact => fact is :year_digits(_) | :between(_, _) or fact.holds(date)),
   )
 }

@@ -59,7 +59,7 @@ spec fn names_season_across_new_year(phrases: [Phrase]) -> Bool {
 spec fn Phrase.names_year(self, year: Int) -> Bool {
   match self {
     :year(named) | :in_year(named) => named == year
-    :year_form(pattern) => 0 <= year <= 9999 and could_spell(pattern.bytes, year)
+    :year_form(form) => 0 <= year <= 9999 and could_spell(form.bytes, year)
     else => false
   }
 }
@@ -87,7 +87,7 @@ pub spec fn Phrase.allows(self, date: Date) -> Bool {
     :in_years(first, last) | :year_range(first, last) => first <= date.year <= last
     :in_or_after(first) => first <= date.year
     :in_or_before(last) => date.year <= last
-    :year_form(pattern) => could_spell(pattern.bytes, date.year)
+    :year_form(form) => could_spell(form.bytes, date.year)
     :bounds(first, last) => first <= date <= last
     :not_before(first) => first <= date
     :not_after(last) => date <= last
@@ -119,7 +119,7 @@ fn words_of(phrase: Phrase) -> Text {
     :in_or_after(first) => " in {year_words(first)} or later"
     :in_or_before(last) => " in {year_words(last)} or earlier"
     :in_any_year => " in any year"
-    :year_form(pattern) => " in a year of the form {pattern}"
+    :year_form(form) => " in a year of the form {form}"
     :year_range(first, last) => " from {year_words(first)} to {year_words(last)}"
     :bounds(first, last) =>
       " no earlier than {date_words(first)} and no later than {date_words(last)}"

@@ -4,13 +4,13 @@ import time { Date, Month }
 import ../core/account { Hemisphere, Season, is_in_season, season_of }
 import ./phrases { Phrase, all_allow, all_allow_as_account, names_no_season }
 
-pub fn with_seasons(said: [Phrase], hemisphere: Hemisphere) -> List<Phrase> {
-  proved require names_no_season(said)
-  claim has_seasons_for_months(result, said, hemisphere)
-  claim every date: Date { all_allow_as_account(result, date) == all_allow(said, date) }
+pub fn with_seasons(usual: [Phrase], hemisphere: Hemisphere) -> List<Phrase> {
+  proved require names_no_season(usual)
+  claim has_seasons_for_months(result, usual, hemisphere)
+  claim every date: Date { all_allow_as_account(result, date) == all_allow(usual, date) }
 
-  gives_year = said.any(phrase => phrase is :year(_) | :in_year(_) | :year_form(_))
-  said.map(phrase => reworded(phrase, hemisphere, gives_year))
+  gives_year = usual.any(phrase => phrase is :year(_) | :in_year(_) | :year_form(_))
+  usual.map(phrase => reworded(phrase, hemisphere, gives_year))
 }
 
 fn reworded(phrase: Phrase, hemisphere: Hemisphere, gives_year: Bool) -> Phrase {
@@ -45,15 +45,15 @@ fn has_just_months_of(ranges: [(Month, Month)], season: Season, hemisphere: Hemi
 // Whether the phrases are the usual ones, with a season in each place that calls for one, and no
 // other change.
 pub spec fn has_seasons_for_months(
-  said: [Phrase],
+  phrases: [Phrase],
   usual: [Phrase],
   hemisphere: Hemisphere,
 ) -> Bool {
-  said.size == usual.size and every at, phrase in usual {
-    (said[at] == phrase or any season: Season { calls_for(season, hemisphere, phrase, usual) })
+  phrases.size == usual.size and every at, phrase in usual {
+    (phrases[at] == phrase or any season: Season { calls_for(season, hemisphere, phrase, usual) })
       and every season: Season {
         if calls_for(season, hemisphere, phrase, usual) {
-          said[at] == :in_season(season, hemisphere)
+          phrases[at] == :in_season(season, hemisphere)
         }
       }
   }

@@ -123,20 +123,20 @@ pub fn shared_digits(years: [Year]) -> Text {
   require not years.is_empty()
   claim are_shared_digits(result.bytes, years) and result.size == 4
 
-  var pattern = ""
+  var form = ""
   for place in 0..4 {
-    invariant pattern.size == place and are_shared_digits(pattern.bytes, years)
+    invariant form.size == place and are_shared_digits(form.bytes, years)
 
     digit = digits_of(years[0])[place]
     is_shared = years.all(year => digits_of(year)[place] == digit)
-    if is_shared { pattern.push(u8('0' + digit)) } else { pattern.push(digits.unknown) }
+    if is_shared { form.push(u8('0' + digit)) } else { form.push(digits.unknown) }
   }
 
-  pattern
+  form
 }
 
-pub spec fn are_shared_digits(pattern: [u8], years: [Year]) -> Bool {
-  years.size > 0 and every place, c in pattern {
+pub spec fn are_shared_digits(form: [u8], years: [Year]) -> Bool {
+  years.size > 0 and every place, c in form {
     if c == '?' {
       any year in years { digit_at(year, place) != digit_at(years[0], place) }
     } else {
