@@ -138,7 +138,7 @@ pub fn allowed_days(account: Account) -> DaySet fails BadDigits {
   claim succeeds == account.is_well_formed()
   claim if fails BadDigits(bad) { account.is_at_fault(bad) }
   claim if succeeds {
-    every date: Date { result.includes(date.day_number()) == account.allows(date) }
+    every date: Date { result.includes_date(date) == account.allows(date) }
   }
 
   year = read_digits(:year, account.year)

@@ -13,15 +13,14 @@ pub fn days_where(
 ) -> DaySet {
   proved require ignores_the_year(keeps)
   claim every date: Date {
-    result.includes(date.day_number())
-      == (first <= date <= last and keeps_year(date.year) and keeps(date))
+    result.includes_date(date) == (first <= date <= last and keeps_year(date.year) and keeps(date))
   }
 
   var found = DaySet.empty(), days_by_kind = Map<YearKind, DaySet>()
   for year in first.year..last.year + 1 {
     invariant every kind, kept_days in days_by_kind { are_days_kept_in(kind, kept_days, keeps) }
     invariant every date: Date {
-      found.includes(date.day_number())
+      found.includes_date(date)
         == (first <= date <= last and date.year < year and keeps_year(date.year) and keeps(date))
     }
 
@@ -49,14 +48,14 @@ pub fn new_year_seasons(
   keeps_year: pure fn(Year) -> Bool,
 ) -> DaySet {
   claim every date: Date {
-    result.includes(date.day_number())
+    result.includes_date(date)
       == (first_year <= date.year <= last_year and is_in_kept_season(date, keeps_year))
   }
 
   var found = DaySet.empty()
   for year in first_year..last_year + 1 {
     invariant every date: Date {
-      found.includes(date.day_number())
+      found.includes_date(date)
         == (first_year <= date.year < year and is_in_kept_season(date, keeps_year))
     }
 

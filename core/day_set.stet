@@ -4,7 +4,8 @@ part day_set_lemmas
 
 import time { Date, DayNumber }
 
-// The calendar's ends.
+// The calendar's ends: 1 January of the year 0, and 31 December 9999. `count_days` and
+// `is_in_calendar` write them out, so that the claims don't take their limits from the code.
 pub const first_day = -719_528
 const last_day = 2_932_896
 
@@ -27,6 +28,8 @@ pub spec fn are_separate(runs: [Run]) -> Bool {
 pub spec fn DaySet.includes(self, day: Int) -> Bool {
   any run in @runs { run.first <= day <= run.last }
 }
+
+pub spec fn DaySet.includes_date(self, date: Date) -> Bool { @includes(date.day_number()) }
 
 pub fn DaySet.empty() -> DaySet {
   claim result.is_empty()
@@ -95,14 +98,14 @@ pub fn DaySet.count(self) -> Int {
     total += run.last - run.first + 1
   }
 
-  proof runs_add_up(self, @runs.size, 2_932_897)
+  proof runs_add_up(self, @runs.size, last_day + 1)
   total
 }
 
 pub spec fn total_size(runs: [Run]) -> Int { runs.sum(run => run.last - run.first + 1) }
 
 pub fn DaySet.dates(self) -> List<Date> {
-  claim every date: Date { result.has(date) == @includes(date.day_number()) }
+  claim every date: Date { result.has(date) == @includes_date(date) }
   claim is_rising(result)
   claim result.size == @count()
 
@@ -113,7 +116,7 @@ pub fn DaySet.dates(self) -> List<Date> {
     for day in run.first..run.last + 1 {
       invariant is_rising(dates) and dates.size == total_size(@runs[..at]) + day - run.first
       invariant every date: Date {
-        dates.has(date) == (@includes(date.day_number()) and date.day_number() < day)
+        dates.has(date) == (@includes_date(date) and date.day_number() < day)
       }
 
       dates.push(Date.from_day_number(day))

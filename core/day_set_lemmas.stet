@@ -4,26 +4,24 @@ part of day_set
 
 // The days before `end`, which lies in the gap after the first `size` runs, are those of the runs.
 proof fn runs_add_up(set: DaySet, size: Int, end: Int) {
-  require 0 <= size <= set.runs.size and -719_528 <= end
+  require 0 <= size <= set.runs.size and first_day <= end
   require size == 0 or set.runs[size - 1].last < end
   require size == set.runs.size or end <= set.runs[size].first
   decreases size
-  claim range_list(-719_528, end).count(day => set.includes(day)) == total_size(set.runs[..size])
+  claim range_list(first_day, end).count(day => set.includes(day)) == total_size(set.runs[..size])
 
   if size == 0 { return }
 
   run = set.runs[size - 1]
   runs_add_up(set, size - 1, run.first)
-  range_list_join(-719_528, run.last + 1, end)
+  range_list_join(first_day, run.last + 1, end)
   prove range_list(run.first, run.last + 1).count(day => set.includes(day))
     == run.last - run.first + 1
 }
 
 // There's only one way to write each set.
 pub proof fn same_dates_same_runs(a: DaySet, b: DaySet) {
-  require every date: Date {
-    a.includes(date.day_number()) == b.includes(date.day_number())
-  }
+  require every date: Date { a.includes_date(date) == b.includes_date(date) }
 
   claim a == b
 

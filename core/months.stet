@@ -1,18 +1,17 @@
-// Counts completed months. Days and months are numbered here, and carry on past both ends of the
-// calendar. That's needed to tell a day that fits an age, but lies outside, from no day at all.
+// Counts completed months. Days and months are numbered here, with month 0 beginning on the
+// calendar's first day, and carry on past both its ends. That's needed to tell a day that fits an
+// age, but lies outside, from no day at all.
 
 part months_lemmas
 
 import time { Date, DayNumber }
+import ./day_set { first_day }
 
 // The calendar repeats every 400 years.
 const cycle_days = 146_097
 const cycle_months = 4800
 
 const shortest_month = 28
-
-// 1 January of the year 0, which begins month 0.
-const first_day = -719_528
 
 // These leave room for any Int of years, and keep the arithmetic within an i128.
 pub type FarNumber = i128 where -(1 << 100) <= it <= 1 << 100

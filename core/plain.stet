@@ -10,17 +10,17 @@ import ./digits { could_spell, digit_at }
 // Whether the set has every day that resembles its own.
 pub spec fn is_plain(days: DaySet) -> Bool {
   every date: Date {
-    if resembles(date, days) { has(days, date) }
+    if resembles(date, days) { days.includes_date(date) }
   }
 }
 
 // Whether no one part of the date tells it from the days of the set. Its weekday, or a digit of its
 // year, only does so if they all share another.
 pub spec fn resembles(date: Date, days: DaySet) -> Bool {
-  (any other: Date { has(days, other) and other <= date })
-    and (any other: Date { has(days, other) and date <= other })
-    and (any other: Date { has(days, other) and other.month == date.month })
-    and (any other: Date { has(days, other) and other.day == date.day })
+  (any other: Date { days.includes_date(other) and other <= date })
+    and (any other: Date { days.includes_date(other) and date <= other })
+    and (any other: Date { days.includes_date(other) and other.month == date.month })
+    and (any other: Date { days.includes_date(other) and other.day == date.day })
     and has_like_weekday(date, days)
     and every place in 0..4 { has_like_digit(date, days, place) }
 }
@@ -28,8 +28,8 @@ pub spec fn resembles(date: Date, days: DaySet) -> Bool {
 pub spec fn has_like_weekday(date: Date, days: DaySet) -> Bool {
   any a: Date {
     any b: Date {
-      has(days, a)
-        and has(days, b)
+      days.includes_date(a)
+        and days.includes_date(b)
         and (a.weekday() == date.weekday() or a.weekday() != b.weekday())
     }
   }
@@ -38,37 +38,37 @@ pub spec fn has_like_weekday(date: Date, days: DaySet) -> Bool {
 pub spec fn has_like_digit(date: Date, days: DaySet, place: Int) -> Bool {
   any a: Date {
     any b: Date {
-      has(days, a)
-        and has(days, b)
+      days.includes_date(a)
+        and days.includes_date(b)
         and (digit_at(a.year, place) == digit_at(date.year, place)
           or digit_at(a.year, place) != digit_at(b.year, place))
     }
   }
 }
 
-pub spec fn has(days: DaySet, date: Date) -> Bool { days.includes(date.day_number()) }
-
 pub proof fn account_is_plain(said: Account, days: DaySet) {
   require said.is_well_formed()
-  require every date: Date { has(days, date) == said.allows(date) }
+  require every date: Date { days.includes_date(date) == said.allows(date) }
   claim said.has_scattered_seasons() or is_plain(days)
 
   if said.has_scattered_seasons() { return }
   prove every date: Date {
-    if resembles(date, days) { has(days, date) }
+    if resembles(date, days) { days.includes_date(date) }
   } by {
     prove said.other_parts_allow(date)
     if said.may_name_either_year() {
       prove every a: Date {
         every b: Date {
-          if has(days, a) and has(days, b) and a <= date <= b { said.year_allows(date) }
+          if days.includes_date(a) and days.includes_date(b) and a <= date <= b {
+            said.year_allows(date)
+          }
         }
       } by {
         seasons_between_fit(said, a, date, b)
       }
     } else {
       prove every other: Date {
-        if has(days, other) { digits.agrees_by_place(said.year.bytes, other.year) }
+        if days.includes_date(other) { digits.agrees_by_place(said.year.bytes, other.year) }
       }
 
       prove every place in 0..4 {
@@ -104,7 +104,10 @@ proof fn seasons_between_fit(said: Account, first: Date, date: Date, last: Date)
 }
 
 pub proof fn intersection_is_plain(a: DaySet, b: DaySet, both: DaySet) {
-  require every date: Date { has(both, date) == (has(a, date) and has(b, date)) }
+  require every date: Date {
+    both.includes_date(date) == (a.includes_date(date) and b.includes_date(date))
+  }
+
   claim if is_plain(a) and is_plain(b) { is_plain(both) }
 
   prove every date: Date {

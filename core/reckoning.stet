@@ -20,7 +20,7 @@ pub spec fn Sought.fits(self, day: Int, age: Age, known: Int) -> Bool {
 
 pub spec fn Sought.fits_any(self, day: Int, age: Age, given: DaySet) -> Bool {
   any known: Date {
-    given.includes(known.day_number()) and @fits(day, age, known.day_number())
+    given.includes_date(known) and @fits(day, age, known.day_number())
   }
 }
 
@@ -127,8 +127,8 @@ pub fn age_range(births: DaySet, events: DaySet, unit: Unit) -> Age? {
 pub spec fn can_happen(count: Int, unit: Unit, births: DaySet, events: DaySet) -> Bool {
   any birth: Date {
     any event: Date {
-      births.includes(birth.day_number())
-        and events.includes(event.day_number())
+      births.includes_date(birth)
+        and events.includes_date(event)
         and unit.counts(count, birth.day_number(), event.day_number())
     }
   }

@@ -5,7 +5,7 @@ part candidates_lemmas
 import time { Date, Day, Month, Year }
 import ../core/day_set { DaySet }
 import ../core/digits
-import ../core/plain { has, resembles }
+import ../core/plain { resembles }
 import ./facts { Fact, MonthDay, are_narrowest_first }
 import ./survey { Survey, are_shared_digits, shared_digits }
 
@@ -45,7 +45,7 @@ pub fn of(days: DaySet) -> List<Fact> {
   months = seen.months()
   form = shared_digits(seen.years)
   prove every day in days_of_month {
-    any date: Date { has(days, date) and date.day == day }
+    any date: Date { days.includes_date(date) and date.day == day }
   } by {
     prove any month_day in seen.month_days { month_day.1 == day }
   }

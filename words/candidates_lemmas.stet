@@ -12,9 +12,9 @@ proof fn resembles_by_parts(
   months: [Month],
   days_of_month: [Day],
 ) {
-  require has(days, first) and has(days, last)
+  require days.includes_date(first) and days.includes_date(last)
   require every date: Date {
-    if has(days, date) {
+    if days.includes_date(date) {
       first <= date <= last
         and years.has(date.year)
         and months.has(date.month)
@@ -23,20 +23,20 @@ proof fn resembles_by_parts(
   }
 
   require every year in years {
-    any date: Date { has(days, date) and date.year == year }
+    any date: Date { days.includes_date(date) and date.year == year }
   }
 
   require every month in months {
-    any date: Date { has(days, date) and date.month == month }
+    any date: Date { days.includes_date(date) and date.month == month }
   }
 
   require every day in days_of_month {
-    any date: Date { has(days, date) and date.day == day }
+    any date: Date { days.includes_date(date) and date.day == day }
   }
 
   require form.size == 4 and are_shared_digits(form.bytes, years)
   claim every date: Date {
-    if has(days, date) { digits.could_spell(form.bytes, date.year) }
+    if days.includes_date(date) { digits.could_spell(form.bytes, date.year) }
   }
 
   claim every date: Date {
@@ -44,8 +44,9 @@ proof fn resembles_by_parts(
         and months.has(date.month)
         and days_of_month.has(date.day)
         and digits.could_spell(form.bytes, date.year)
-        and (date.weekday() == first.weekday()
-          or any other: Date { has(days, other) and other.weekday() != first.weekday() }) {
+        and (date.weekday() == first.weekday() or any other: Date {
+          days.includes_date(other) and other.weekday() != first.weekday()
+        }) {
       resembles(date, days)
     }
   } by {

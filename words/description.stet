@@ -21,7 +21,7 @@ pub spec fn Description.days_allowed(self) -> Int {
 
 proof fn same_days_same_count(description: Description, days: DaySet) {
   require every date: Date {
-    all_allow(description.phrases, date) == days.includes(date.day_number())
+    all_allow(description.phrases, date) == days.includes_date(date)
   }
 
   claim description.days_allowed() == count_days(day => days.includes(day))
@@ -30,11 +30,11 @@ proof fn same_days_same_count(description: Description, days: DaySet) {
 pub fn Description.of(days: DaySet) -> Description {
   require not days.is_empty()
   claim every date: Date {
-    if days.includes(date.day_number()) { all_allow(result.phrases, date) }
+    if days.includes_date(date) { all_allow(result.phrases, date) }
   }
 
   claim (result.remark is none) == every date: Date {
-    if all_allow(result.phrases, date) { days.includes(date.day_number()) }
+    if all_allow(result.phrases, date) { days.includes_date(date) }
   }
 
   claim if result.remark is some(remark) {
@@ -52,7 +52,7 @@ pub fn Description.of(days: DaySet) -> Description {
   outline = Outline.of(days)
   is_exact = outline.fitting == days
   prove if every date: Date {
-    outline.fitting.includes(date.day_number()) == days.includes(date.day_number())
+    outline.fitting.includes_date(date) == days.includes_date(date)
   } {
     is_exact
   } by {

@@ -5,7 +5,6 @@ part facts_lemmas
 import time { Date, Day, Month }
 import ../core/day_set { DaySet }
 import ../core/digits
-import ../core/plain { has }
 
 pub type MonthDay = (Month, Day)
 pub type WeekdayNumber = Int where 1 <= it <= 7
@@ -39,7 +38,7 @@ pub spec fn all_hold(facts: [Fact], date: Date) -> Bool {
 
 pub spec fn Fact.holds_of_all(self, days: DaySet) -> Bool {
   every date: Date {
-    if has(days, date) { @holds(date) }
+    if days.includes_date(date) { @holds(date) }
   }
 }
 

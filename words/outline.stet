@@ -96,12 +96,10 @@ pub proof fn Outline.allows_by_parts(self) {
 pub fn Outline.of(days: DaySet) -> Outline {
   require not days.is_empty()
   claim every date: Date {
-    if days.includes(date.day_number()) { result.allows(date) }
+    if days.includes_date(date) { result.allows(date) }
   }
 
-  claim every date: Date {
-    result.fitting.includes(date.day_number()) == result.allows(date)
-  }
+  claim every date: Date { result.fitting.includes_date(date) == result.allows(date) }
 
   claim if is_plain(days) { result.fitting == days }
 
@@ -117,7 +115,7 @@ pub fn Outline.of(days: DaySet) -> Outline {
     }
 
     prove every date: Date {
-      if plain.has(fitting, date) { candidates.fits_the_true_ones(proposed, days, date) }
+      if fitting.includes_date(date) { candidates.fits_the_true_ones(proposed, days, date) }
     }
 
     day_set.same_dates_same_runs(fitting, days)
@@ -128,7 +126,7 @@ pub fn Outline.of(days: DaySet) -> Outline {
   while at < facts.size {
     // `fitting` is always just the days that the remaining facts allow.
     invariant every date: Date {
-      fitting.includes(date.day_number())
+      fitting.includes_date(date)
         == (first.year <= date.year <= last.year and every fact in facts { fact.holds(date) })
     }
 
@@ -184,7 +182,7 @@ fn is_true_of_all(fact: Fact, days: DaySet) -> Bool {
 
 pub fn days_fitting(first_year: Year, last_year: Year, facts: [Fact]) -> DaySet {
   claim every date: Date {
-    result.includes(date.day_number())
+    result.includes_date(date)
       == (first_year <= date.year <= last_year and every fact in facts { fact.holds(date) })
   }
 

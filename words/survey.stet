@@ -5,7 +5,6 @@ part survey_lemmas
 import time { Date, Day, Month, Year }
 import ../core/day_set { DaySet }
 import ../core/digits { digit_at }
-import ../core/plain { has }
 import ./facts { MonthDay }
 
 // The years and the days of the year that occur in a set, in order.
@@ -32,31 +31,31 @@ pub fn Survey.days_of_month(self) -> List<Day> {
 pub fn Survey.of(days: DaySet) -> Survey {
   require not days.is_empty()
   claim every date: Date {
-    if has(days, date) {
+    if days.includes_date(date) {
       result.years.has(date.year) and result.month_days.has((date.month, date.day))
     }
   }
 
   claim every year in result.years {
-    any date: Date { has(days, date) and date.year == year }
+    any date: Date { days.includes_date(date) and date.year == year }
   }
 
   claim every seen in result.month_days {
     any date: Date {
-      has(days, date) and date.month == seen.0 and date.day == seen.1
+      days.includes_date(date) and date.month == seen.0 and date.day == seen.1
     }
   }
 
   var years: List<Year> = [Date.from_day_number(days.first()).year], occurs = [[false; 32]; 13]
   for at, run in days.runs {
     invariant every date: Date {
-      if at > 0 and has(days, date) and date.day_number() <= days.runs[at - 1].last {
+      if at > 0 and days.includes_date(date) and date.day_number() <= days.runs[at - 1].last {
         years.has(date.year) and occurs[date.month][date.day]
       }
     }
 
     invariant every year in years {
-      any date: Date { has(days, date) and date.year == year }
+      any date: Date { days.includes_date(date) and date.year == year }
     }
 
     invariant marks_only(occurs, days)
@@ -65,7 +64,7 @@ pub fn Survey.of(days: DaySet) -> Survey {
     var day: Int = run.first
     while day <= run.last {
       invariant every other: Date {
-        if has(days, other) and other.day_number() < day {
+        if days.includes_date(other) and other.day_number() < day {
           years.has(other.year) and occurs[other.month][other.day]
         }
       }

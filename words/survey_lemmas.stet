@@ -13,10 +13,12 @@ spec fn marks_only(occurs: [[Bool; 32]; 13], days: DaySet) -> Bool {
 spec fn has_month_day(days: DaySet, month: Int, day: Int) -> Bool {
   opaque
 
-  any date: Date { has(days, date) and date.month == month and date.day == day }
+  any date: Date {
+    days.includes_date(date) and date.month == month and date.day == day
+  }
 }
 
 proof fn month_day_occurs(days: DaySet, date: Date) {
-  require has(days, date)
+  require days.includes_date(date)
   claim has_month_day(days, date.month, date.day)
 }

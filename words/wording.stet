@@ -14,7 +14,7 @@ pub const longest_list = 3
 
 // Gives each stretch, as in "a day from 6 February 1923 to 5 March 1923 or on 6 December 1923".
 pub fn of_stretches(days: DaySet, idle_limits: IdleLimits) -> List<Phrase> {
-  claim every date: Date { all_allow(result, date) == days.includes(date.day_number()) }
+  claim every date: Date { all_allow(result, date) == days.includes_date(date) }
   claim if idle_limits is :left_out { has_no_idle_limit(result) }
   claim names_no_season(result)
 
