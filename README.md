@@ -1,10 +1,25 @@
 # Partly Known Dates
 
-A Stet package for dates with missing digits, vague seasons or bounds, such as "some March in the
-1920s". A `PartialDate` is the exact set of days that remain possible, and it stays exact as you
-combine, shift and compare it, or work with ages.
+This is a Stet package for dates with missing digits, vague seasons or bounds, such as "some March in
+the 1920s". It's meant for programs that keep archive catalogs or family trees. A `PartialDate` is the
+exact set of days that remain possible, and it stays exact as you combine, shift and compare it, or
+work with ages. It prints in words that claim only what is known.
 
-Add it to your project with `stet add PATH_TO_THIS_FOLDER local/partial_dates`.
+The arithmetic and the comparisons are proved for every input, and so is that a description's phrases
+never rule out a possible day. Spelling those phrases, choosing among true wordings and speed are only
+tested. [What's proved](#whats-proved) and [What's only tested](#whats-only-tested) give the details.
+
+## Getting started
+You need `stet` on your path. In an empty folder, make a project and add this package to it. Replace
+`PATH_TO_THIS_PACKAGE` with the folder that holds this page.
+
+```sh
+stet new . tool empty
+stet add PATH_TO_THIS_PACKAGE local/partial_dates
+```
+
+Replace src/main.stet with this program. It combines two sources for one birth, and then asks some
+questions about the result.
 
 ```stet
 import local/partial_dates { Account, PartialDate }
@@ -18,17 +33,24 @@ fn main() {
   }
 
   voyage = PartialDate(Account { year: "1924", season: :summer })
-  Console.print("{birth}")                        // a Tuesday in March 1923
-  Console.print("{birth.plus_days(40)}")          // a Sunday from 15 April to 6 May in 1923
-  Console.print("{birth.compared_with(voyage)}")  // certainly earlier
-  Console.print("{birth.days_until(voyage)}")     // from 432 days later to 544 days later
+  Console.print("{birth}")
+  Console.print("{birth.plus_days(40)}")
+  Console.print("{birth.compared_with(voyage)}")
+  Console.print("{birth.days_until(voyage)}")
 }
 ```
 
-demo/main.stet is a longer example.
+Run it with `stet run`. It prints:
 
-Your program can say `must not panic` and `must terminate`, whichever calls it makes. Its first release
-on a machine proves some of the package's claims again, which takes up to about a minute.
+```text
+a Tuesday in March 1923
+a Sunday from 15 April to 6 May in 1923
+certainly earlier
+from 432 days later to 544 days later
+```
+
+The other examples on this page are whole programs too, and you can run them in the same way. For a
+longer one, run `stet run demo/main.stet` in this package's own folder.
 
 ## Saying what's known
 Give an `Account` the parts that you know, and leave out the rest. A possible day fits all of them.
@@ -89,22 +111,32 @@ get "a day no later than 1 June 1850", "a day in 1850 or later" and "the 29th of
 A decade is such a range. A single year, a year's form, and a list of days or of several stretches all
 keep their limits.
 
-Making or describing a date takes time in proportion to the years that it spans. A date with only
-one bound spans most of the calendar, unless it has an outer range. Describing takes about 3 ms for a
-century. For the whole calendar it takes about 25 ms, or up to 150 ms with a weekday or a day of the
-month. The other calls above take a few milliseconds at most, apart from listing millions of days.
-
 ## Saying the season
+A description names months, unless you ask for the seasons of a hemisphere.
+
 ```stet
-voyage = PartialDate(Account { year: "1924", season: :summer })
-Console.print(voyage.describe())                        // a day in June, July or August in 1924
-Console.print(voyage.describe_with_seasons(:northern))  // a day in summer in 1924
-Console.print(voyage.describe_with_seasons(:southern))  // a day in winter in 1924
+import local/partial_dates { Account, PartialDate }
+
+fn main() {
+  voyage = PartialDate(Account { year: "1924", season: :summer })
+  Console.print(voyage.describe())
+  Console.print(voyage.describe_with_seasons(:northern))
+  Console.print(voyage.describe_with_seasons(:southern))
+}
 ```
 
-Where the usual description says "in" and then just the three months of one season, this one gives the
-season's name, in the hemisphere that you choose. It doesn't matter how the date was made, or which
-hemisphere its account gave. The rest stays word for word, including any remark, and it takes as long.
+It prints:
+
+```text
+a day in June, July or August in 1924
+a day in summer in 1924
+a day in winter in 1924
+```
+
+Where the usual description says "in" and then just the three months of one season,
+`describe_with_seasons` gives the season's name, in the hemisphere that you choose. It doesn't matter
+how the date was made, or which hemisphere its account gave. The rest stays word for word, including
+any remark.
 
 - **The words mean what they do in an account.** A single year or a year's form is the account's `year`,
   a range of years or a decade is its outer range, and any other limits are its bounds.
@@ -115,11 +147,28 @@ hemisphere its account gave. The rest stays word for word, including any remark,
   days that the months don't. Beside any other limits they're named, as in "a day in winter in the 1920s".
 
 ## Working with ages
+Given two of a birth, an event and the age at that event, the package works out the third.
+
 ```stet
-death = PartialDate(Account { year: "1923", month: "03" })
-birth = death.birth_if_aged(Age(72, :years))           // a day from 2 March 1850 to 31 March 1851
-baptism = birth.event_at_age(Age.range(2, 6, :weeks))  // a day from 16 March 1850 to 18 May 1851
-age = birth.age_at(death, :years)                      // 71 to 73 years
+import local/partial_dates { Account, Age, PartialDate }
+
+fn main() {
+  death = PartialDate(Account { year: "1923", month: "03" })
+  birth = death.birth_if_aged(Age(72, :years))
+  baptism = birth.event_at_age(Age.range(2, 6, :weeks))
+  age = birth.age_at(death, :years)
+  Console.print("{birth}")
+  Console.print("{baptism}")
+  Console.print("{age}")
+}
+```
+
+It prints:
+
+```text
+a day from 2 March 1850 to 31 March 1851
+a day from 16 March 1850 to 18 May 1851
+71 to 73 years
 ```
 
 | Call | What it gives |
@@ -137,8 +186,10 @@ a full age beyond those limits. There's no other upper limit.
 
 A birth or an event that's worked out is an ordinary date. Gaps between possible days stay, unless the
 age bridges them. The call fails with `OutsideCalendar` if a day that fits would fall outside the years
-0 to 9999, and with `Contradiction` if no day fits, as can happen with a full age. Dates are still
-independent, so asking for the age back may give a wider one.
+0 to 9999, and with `Contradiction` if no day fits, as can happen with a full age. That holds even
+where the age reaches outside the calendar. So a birth on 1 February 9999 at 1 year, 0 months and 30
+days is a `Contradiction`, and with 28 days is `OutsideCalendar`. Dates are still independent, so asking
+for the age back may give a wider one.
 
 - **Only completed units count.** Someone is 0 days old on the day of birth, and has no age before it.
   Seven days complete a week, and twelve months a year. So "72 years" lasts from the 72nd birthday to
@@ -150,11 +201,23 @@ independent, so asking for the age back may give a wider one.
   days. **Its age can also be a `Contradiction`.** No birth makes someone 72 years, 1 month and 29 days
   old on 15 March 1923, while with 27 days the birth is 16 January 1851.
 
-Each question takes about 0.1 s at most for a date that spans the calendar, even with a weekday. One
-that's broken into over a million stretches takes up to 0.3 s.
+## Speed
+Making or describing a date takes time in proportion to the years that it spans. A date with only one
+bound spans most of the calendar, unless it has an outer range.
+
+- Describing takes about 3 ms for a century. For the whole calendar it takes about 25 ms, or up to
+  150 ms with a weekday or a day of the month. It takes as long with seasons as without.
+- A question about an age takes about 0.1 s at most for a date that spans the calendar, even with a
+  weekday. For a date that's broken into over a million stretches, it takes up to 0.3 s.
+- The other calls take a few milliseconds at most, apart from listing millions of days.
+
+## Releasing your program
+Run `stet release` in your project, which writes the program to out/main. Your program can say
+`must not panic` and `must terminate`, whichever calls it makes. Its first release on a machine proves
+some of the package's claims again, which takes up to about a minute.
 
 ## What's proved
-For every input:
+These hold for every input:
 - A new date's possible days are exactly those that fit every part of its account. It's refused only
   if its digits are badly written or no day fits, and `BadDigits` quotes a part that's at fault.
 - If an account gives a season and no digit of the month, its `year` never cuts that season in two.
@@ -179,7 +242,7 @@ For every input:
 - No call panics, and each one ends, as long as there's enough memory.
 
 A description is a list of phrases, such as "a Tuesday", "in March" and "in the 1920s", and perhaps
-the remark "only N of those M days are possible". For every date's usual description:
+the remark "only N of those M days are possible". These hold for every date's usual description:
 - Each possible day fits all the phrases.
 - It has the remark exactly when some other day fits them too. N is then the number of possible days,
   and M is the number of days that fit.
@@ -191,7 +254,7 @@ the remark "only N of those M days are possible". For every date's usual descrip
   phrases allow. This doesn't apply beside a year's form, such as "a year of the form 19?5".
 - None of its phrases is a season.
 
-For every date's description with seasons, in either hemisphere:
+These hold for every date's description with seasons, in either hemisphere:
 - It names a season exactly where the usual one says "in" and just that season's three months, for that
   hemisphere. The exception is December to February beside a single year or a year's form, which stay
   as months.
@@ -200,16 +263,17 @@ For every date's description with seasons, in either hemisphere:
   So it rules out no possible day, and its remark is still right.
 
 ### Where the proofs stop
-- **At the phrases, and not their letters.** `Phrase.allows` in words/phrases.stet says which days
+- **They stop at the phrases.** `Phrase.allows` in words/phrases.stet says which days
   each phrase stands for, and `all_allow_as_account` what a year means beside a season. That the English
   says the same to a reader is only tested, and so is that a date prints as its usual description.
-- **At Stet's calendar.** The proofs take leap years and weekdays from Stet's `time` module. Outside
+- **They trust Stet's calendar.** They take leap years and weekdays from Stet's `time` module. Outside
   the years 0 to 9999, they take its calendar to repeat every 400 years.
 
 Before a description says something like "a Tuesday" or "in March", it checks that against every
 possible day, on each call. It's proved that it only says what passed.
 
 ## What's only tested
+Tests check each of these on some inputs, and no proof covers them:
 - Spelling the phrases and the remark, and joining them in an order that reads well. Each phrase,
   weekday, month, season, ordinal and year is tested by itself. Other tests read whole descriptions back into
   days, and compare those with the possible ones.
@@ -222,8 +286,25 @@ possible day, on each call. It's proved that it only says what passed.
 - That a program which imports the package can be released. test/release.sh releases one that makes
   every call, under both `must` lines, with an empty cache. The scripts in slow/ do so for each call by
   itself, and for this page's first example and its example of ages.
+- That this page's examples print what it shows.
 
 The tests also compare the package with a plain model that has a calendar of its own. They draw
 accounts from the whole calendar, and most often from its two ends and from around the years 100,
 1000, 1900 and 2000. Those span up to five centuries, and are shifted by any distance. A few fixed
 ones span the whole calendar. The model counts ages of up to about 120 years, by trying pairs of days.
+
+## Working on the package
+Callers import partial_dates.stet. The code in core/ finds a date's days and does the arithmetic, and
+the code in words/ puts days into English. A file whose name ends in `_lemmas` holds only proofs.
+
+There are four places for checks. Run each command in this package's folder.
+
+| Where | What's there | How to run it |
+|-|-|-|
+| core/ and words/ | A .tests file tests the private parts of the module beside it. | `stet test` |
+| tests/ | These tests use the package as a caller does. The models and the shared helpers are here too. | `stet test` |
+| test/ | These scripts build real programs, to check speed, the largest dates, this page's examples and a caller's release. | `stet test --scripts` |
+| slow/ | These scripts release many callers. They take about a quarter of an hour, so the gate leaves them out. | `sh slow/releases.sh` and `sh slow/each_call.sh` |
+
+The gate, which every change has to pass, is `stet prove --thorough` and then
+`stet test --thorough --scripts`.

@@ -13,8 +13,7 @@ check_release 'an event from an age' "$(program_with \
   'Console.print("{birth.event_at_age(Age(72, :years))}")')" \
   'a day from 1 March 1922 to 30 March 1923'
 
-ages=$(program_with "$(readme_example '## Working with ages')" \
-  'Console.print("{birth}\n{baptism}\n{age}")')
+ages=$(readme_example '## Working with ages')
 check_release "README.md's example of ages" "$ages" \
   "$birth" 'a day from 16 March 1850 to 18 May 1851' '71 to 73 years'
 
@@ -24,7 +23,7 @@ for command in 'prove' 'prove --thorough'; do
   quietly $command
 done
 
-first_example=$(readme_example '# Partly Known Dates')
+first_example=$(readme_example '## Getting started')
 for line in 'must terminate' 'must not panic' 'must only panic explicitly' ''; do
   check_release "README.md's first example, under '$line'" "$line
 $first_example" \

@@ -36,10 +36,12 @@ check_release() {
   printf '%s\n' "$@" | diff - "$work/printed" || fail "the release printed something else"
 }
 
-# Prints the first example under this heading of README.md.
-readme_example() {
-  sed -n "/^$1\$/,\$p" "$package/README.md" | sed '1,/^```stet/d' | sed '/^```/,$d'
+# Takes a heading of README.md and a language, and prints the first such block under it.
+readme_block() {
+  sed -n "/^$1\$/,\$p" "$package/README.md" | sed "1,/^\`\`\`$2/d" | sed '/^```/,$d'
 }
+
+readme_example() { readme_block "$1" stet; }
 
 # Prints a program whose main has these lines.
 program_with() {
