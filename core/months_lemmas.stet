@@ -136,7 +136,6 @@ proof fn last_birth_is_last(event: Int, months: Int) {
 
   day_is_in_its_month(event)
   month_has_a_length(month)
-  month_has_a_length(month + 1)
   day_is_in_one_month(birth, month)
   day_is_in_one_month(birth + 1, if birth + 1 < month_start(month + 1) { month } else { month + 1 })
   completion_by_parts(birth, months, event)

@@ -80,6 +80,7 @@ pub proof fn account_is_plain(said: Account, days: DaySet) {
       digits.year_by_place(said.year.bytes, date.year)
     }
 
+    // Either way the year fits, and it was the only part left to show.
     prove said.year_allows(date)
   }
 }
