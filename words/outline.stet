@@ -25,8 +25,15 @@ pub spec fn Outline.allows(self, date: Date) -> Bool {
   @first_year <= date.year <= @last_year and every fact in @facts { fact.holds(date) }
 }
 
-// Each of these six returns what the outline's fact of that kind says, if it has one.
+// Each of these six returns what the outline's fact of that kind says, if it has one. The claims
+// on the first three keep the proof of `days_and_months` quick, which an importer's release needs.
 pub fn Outline.weekday(self) -> Weekday? {
+  claim every date: Date {
+    (if result is some(weekday) { date.weekday() == Int(weekday) + 1 }) == every fact in @facts {
+      if fact is :weekday(_) { fact.holds(date) }
+    }
+  }
+
   for fact in @facts {
     if fact is :weekday(number) { return Weekday.all[number - 1] }
   }
@@ -35,6 +42,12 @@ pub fn Outline.weekday(self) -> Weekday? {
 }
 
 pub fn Outline.months(self) -> List<Month>? {
+  claim every date: Date {
+    (if result is some(months) { months.has(date.month) }) == every fact in @facts {
+      if fact is :months(_) { fact.holds(date) }
+    }
+  }
+
   for fact in @facts {
     if fact is :months(months) { return months }
   }
@@ -43,6 +56,12 @@ pub fn Outline.months(self) -> List<Month>? {
 }
 
 pub fn Outline.days_of_month(self) -> List<Day>? {
+  claim every date: Date {
+    (if result is some(days) { days.has(date.day) }) == every fact in @facts {
+      if fact is :days_of_month(_) { fact.holds(date) }
+    }
+  }
+
   for fact in @facts {
     if fact is :days_of_month(days) { return days }
   }
